@@ -1,0 +1,19 @@
+# Notes
+
+## Open questions about the spec
+- **What does "must use the rollover of minutes and hours" demand?** It's taken to mean that the
+  minute digits can't be read by themselves, and that only the carry from 59 minutes into the next
+  hour settles them (rule 5). It isn't taken to mean that every puzzle passes midnight, since a
+  reader who knew that would nearly know the hour.
+- **Is it a 12-hour or a 24-hour clock?** It's taken to run from 00:00 to 23:59, with a leading
+  zero. Without AM and PM, a 12-hour clock would always leave two starting times.
+
+## Rules that must always hold
+1. The same bars are dead in every picture, and every other bar shows the true time.
+2. From one picture to the next, the time moves on by exactly the stated minutes, even past midnight.
+3. Only one starting time fits the pictures, whichever bars I suppose to be dead.
+4. The key calls a bar dead only if the pictures prove it, and it misses none that they do prove.
+5. I can't do without the rollover. The minutes roll over between two pictures, and the minute
+   digits alone also fit a wrong time, at which a bar that's proved dead would merely be unlit.
+6. The puzzle sheet gives nothing away: a dead bar looks just like an unlit one.
+7. A puzzle's number and level always give me the same puzzle, and the key that belongs to it.

@@ -1,0 +1,3 @@
+# The Failing Motel Clock
+
+A maker of puzzles about a digital clock with dead bars. SPEC.md describes it.
