@@ -30,6 +30,9 @@ pub table Segment | bit: Bars {
   middle          | 0b0000001
 }
 
+pub const minute_bars: Bars = (1 << 14) - 1
+pub const hour_bars: Bars = minute_bars << 14
+
 pub data Bar { place: Place, segment: Segment }
 
 pub fn Bar.mask(self) -> Bars { @segment.bit << @place.shift }

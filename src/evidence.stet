@@ -13,6 +13,13 @@ pub spec fn explains(start: Time, dead: Bars, glimpses: [Glimpse]) -> Bool {
   }
 }
 
+// What a guest sees of a clock with these bars dead, at each of these moments after the start.
+pub fn watch(start: Time, dead: Bars, moments: [Minutes]) -> List<Glimpse> {
+  claim explains(start, dead, result)
+
+  moments.map(elapsed => Glimpse { elapsed, glowing: face(later(start, elapsed)) & ~dead })
+}
+
 // The bars that a clock with no faults would light in this picture.
 pub fn Glimpse.restored(self, start: Time) -> Bars { face(later(start, @elapsed)) }
 

@@ -1,9 +1,5 @@
 import ./clock { Place, Segment }
 
-fn watch(start: Time, dead: Bars, moments: [Minutes]) -> List<Glimpse> {
-  moments.map(elapsed => Glimpse { elapsed, glowing: face(later(start, elapsed)) & ~dead })
-}
-
 fn minute_ones(segment: Segment) -> Bar { Bar { place: :minute_ones, segment } }
 
 test "without evidence, every time fits" {

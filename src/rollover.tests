@@ -1,0 +1,42 @@
+import ./clock { Bar, Segment }
+import ./evidence { watch }
+
+fn minute_tens(segment: Segment) -> Bars { Bar { place: :minute_tens, segment }.mask() }
+
+// Only the upper right bar of the minutes' tens works. It's lit from :00 to :49, and then dark.
+const one_tens_bar: Bars = (0b1111111 << 7) & ~minute_tens(:upper_right)
+
+test "a working clock doesn't need the rollover" {
+  glimpses = watch(22 * 60 + 48, 0, [0, 12, 34])
+  expect fitting_minutes(glimpses) == [48]
+  expect not hides_hour(22 * 60 + 48, glimpses)
+  expect not is_needed(22 * 60 + 48, glimpses)
+}
+
+test "only the new hour tells 48 and 00 from 18 and 30" {
+  start = 22 * 60 + 48
+  glimpses = watch(start, one_tens_bar, [0, 12])
+  expect fitting_minutes(glimpses) == [8, 18, 28, 48]
+  expect is_needed(start, glimpses)
+}
+
+test "a decoy isn't enough if the minutes never roll over" {
+  start = 22 * 60 + 28
+  expect not is_needed(start, watch(start, one_tens_bar, [0, 12]))
+}
+
+test "a decoy isn't enough if it has to light the same dead bars" {
+  // With its top dead, the 5 could be a 6, an 8 or a 9, but they all have a top too.
+  start = 22 * 60 + 25
+  glimpses = watch(start, Bar { place: :minute_ones, segment: :top }.mask(), [0, 60])
+  expect fitting_minutes(glimpses) == [25, 26, 28, 29]
+  expect not is_needed(start, glimpses)
+}
+
+test "13 o'clock could always be 03 with dead bars" {
+  expect hides_hour(13 * 60, watch(13 * 60, 0, [0, 70, 140]))
+}
+
+expect rollovers(23 * 60 + 50, Glimpse { elapsed: 9, glowing: 0 }) == 0
+expect rollovers(23 * 60 + 50, Glimpse { elapsed: 10, glowing: 0 }) == 1
+expect rollovers(23 * 60 + 50, Glimpse { elapsed: 70, glowing: 0 }) == 2
