@@ -1,0 +1,77 @@
+// A finished puzzle. Only this module can make one, so whatever gets drawn obeys its claims.
+import ./clock { Bar, Bars, Minutes, Time, face, later }
+import ./evidence { Glimpse, Verdict, explains, fits, fitting_starts, watch }
+import ./rollover
+
+pub type Puzzle {
+  pub readonly start: Time,
+  pub readonly glimpses: List<Glimpse>,
+  faults: Bars,  // This is private, since the key may only say what the pictures prove.
+}
+  // The same bars are dead in every picture.
+  claim explains(@start, @faults, @glimpses)
+
+  // No other starting time fits, whichever bars are supposed to be dead.
+  claim every other: Time, dead: Bars {
+    if explains(other, dead, @glimpses) { other == @start }
+  }
+
+  // The first picture is of the starting time, and the rest follow in order.
+  claim @glimpses.size >= 2 and @glimpses[0].elapsed == 0
+  claim every at in 1..@glimpses.size { @glimpses[at - 1].elapsed < @glimpses[at].elapsed }
+
+  claim rollover.is_needed(@start, @glimpses)
+
+// Returns none unless looking at this clock at these moments makes a puzzle.
+pub fn Puzzle.of(start: Time, faults: Bars, moments: [Minutes]) -> Puzzle? {
+  claim if result is some(puzzle) { puzzle.start == start }
+
+  if moments.size < 2 or moments[0] != 0 { return none }
+  for at in 1..moments.size {
+    if moments[at - 1] >= moments[at] { return none }
+  }
+
+  glimpses = watch(start, faults, moments)
+  if not rollover.is_needed(start, glimpses) { return none }
+  if fitting_starts(glimpses) != [start] { return none }
+  Puzzle { start, glimpses, faults }
+}
+
+// The time that a picture really shows.
+pub fn Puzzle.time(self, at: Size) -> Time {
+  require at < @glimpses.size
+  claim if at == 0 { result == @start }
+  claim @glimpses[at].glowing == (face(result) & ~@faults)
+
+  later(@start, @glimpses[at].elapsed)
+}
+
+// The stated minutes between a picture and the one before it.
+pub fn Puzzle.wait_before(self, at: Size) -> Minutes {
+  require 1 <= at < @glimpses.size
+  claim later(@time(at - 1), result) == @time(at)
+
+  @glimpses[at].elapsed - @glimpses[at - 1].elapsed
+}
+
+// What the key says about a bar.
+pub fn Puzzle.verdict(self, bar: Bar) -> Verdict {
+  // A bar is only called dead, or working, if it's so in every explanation of the pictures.
+  claim every start: Time, dead: Bars {
+    if explains(start, dead, @glimpses) {
+      result != if bar.is_in(dead) { :working } else { :dead }
+    }
+  } by {
+    if explains(start, dead, @glimpses) { evidence.verdicts_are_sound(bar, start, dead, @glimpses) }
+  }
+
+  // It's only left open if the pictures would be the same either way.
+  claim if result == :unknown {
+    explains(@start, @faults | bar.mask(), @glimpses)
+      and explains(@start, @faults & ~bar.mask(), @glimpses)
+  } by {
+    evidence.verdicts_are_complete(bar, @start, @faults, @glimpses)
+  }
+
+  evidence.verdict(bar, @start, @glimpses)
+}
