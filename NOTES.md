@@ -14,6 +14,14 @@
 3. Only one starting time fits the pictures, whichever bars I suppose to be dead.
 4. The key calls a bar dead only if the pictures prove it, and it misses none that they do prove.
 5. I can't do without the rollover. The minutes roll over between two pictures, and the minute
-   digits alone also fit a wrong time, at which a bar that's proved dead would merely be unlit.
+   digits alone also fit a wrong time, at which I'd mix up dead bars and unlit ones.
 6. The puzzle sheet gives nothing away: a dead bar looks just like an unlit one.
-7. A puzzle's number and level always give me the same puzzle, and the key that belongs to it.
+7. A puzzle's seed and level always give me the same puzzle, and the key that belongs to it.
+
+## Other rules that a user would notice
+- Every picture is needed: without any one of them, more than one starting time fits.
+- No digit is ever wholly dark, and no two pictures look the same.
+- The minute digits alone leave two to four starting minutes to try.
+- Any wait is at least 3 minutes.
+- No puzzle both starts and ends between 10:00 and 19:59. A leading 1 could always be a 0 with dead
+  bars, so two starting times would fit.

@@ -27,10 +27,10 @@ pub fn hides_hour(start: Time, glimpses: [Glimpse]) -> Bool {
 // How often the minutes have rolled over into a new hour by the time of this picture.
 pub fn rollovers(start: Time, glimpse: Glimpse) -> Int { (start % 60 + glimpse.elapsed) / 60 }
 
-// Whether the minutes roll over, and a reader who ignores that could take a dead bar for an unlit
-// one. That needs a decoy: a wrong minute that fits the minute digits and never lights that bar.
+// Whether the minutes roll over, and a reader who ignores that can't tell dead bars from unlit
+// ones. That needs a decoy: a wrong minute that fits the minute digits, with other bars dead.
 pub fn is_needed(start: Time, glimpses: [Glimpse]) -> Bool {
   dead = dead_bars(start, glimpses) & minute_bars
   glimpses.any(glimpse => rollovers(start, glimpse) > 0)
-    and fitting_minutes(glimpses).any(decoy => (dead & ~dead_bars(decoy, glimpses)) != 0)
+    and fitting_minutes(glimpses).any(decoy => (dead_bars(decoy, glimpses) & minute_bars) != dead)
 }

@@ -25,11 +25,19 @@ test "a decoy isn't enough if the minutes never roll over" {
   expect not is_needed(start, watch(start, one_tens_bar, [0, 12]))
 }
 
-test "a decoy isn't enough if it has to light the same dead bars" {
-  // With its top dead, the 5 could be a 6, an 8 or a 9, but they all have a top too.
+test "a decoy may take an unlit bar for a dead one" {
+  // With its top dead, the 5 could be a 6, an 8 or a 9 with more bars dead.
   start = 22 * 60 + 25
   glimpses = watch(start, Bar { place: :minute_ones, segment: :top }.mask(), [0, 60])
   expect fitting_minutes(glimpses) == [25, 26, 28, 29]
+  expect is_needed(start, glimpses)
+}
+
+test "a decoy isn't enough if it has the same dead bars" {
+  // The last digit is dark, and any five digits in a row call for all seven bars.
+  start = 22 * 60 + 52
+  glimpses = watch(start, 0b1111111, [0, 1, 2, 3, 4, 60])
+  expect fitting_minutes(glimpses) == [50, 51, 52, 53, 54, 55]
   expect not is_needed(start, glimpses)
 }
 

@@ -1,0 +1,96 @@
+// The search for a puzzle. It only proposes: `Puzzle.of` decides what is one, and the filters here
+// just pick out the ones that are a pleasure to solve.
+import random
+import ./clock { Bar, Bars, Minutes, Place, Segment, Time }
+import ./evidence { Glimpse, fitting_starts, watch }
+import ./puzzle { Puzzle }
+import ./rollover
+
+// `fewest_dead` and `most_dead` are for each digit. `hides_hour` asks that the hour digits can't be
+// read by themselves either.
+pub table Level | pictures: Int | longest_wait: Int | fewest_dead: Int | most_dead: Int
+    | hides_hour: Bool {
+  easy   | 3 | 45  | 1 | 3 | false
+  medium | 4 | 59  | 2 | 4 | false
+  hard   | 4 | 150 | 3 | 5 | true
+}
+
+const shortest_wait = 3
+
+// The most starting minutes that a reader has to try against the hour digits.
+const most_minutes_to_try = 4
+
+// Some starting minutes make puzzles far more readily than others. Each is given many clocks before
+// it's dropped, or the same few would be the answer nearly every time.
+const clocks_per_minute = 5000
+
+// Many clocks can't make a puzzle at any moments, so each gets only a few tries.
+const tries_per_clock = 10
+
+pub fn make(seed: u64, level: Level) -> Puzzle {
+  var rng = random.stream(seed, Int(level))
+  loop {
+    minute = rng.below(60)
+    for _ in 0..clocks_per_minute {
+      start = rng.below(24) * 60 + minute
+      faults = choose_faults(edit rng, level)
+      if choose_glimpses(edit rng, start, faults, level) is some(puzzle) { return puzzle }
+    }
+  }
+}
+
+fn choose_glimpses(edit rng: random.Rng, start: Time, faults: Bars, level: Level) -> Puzzle? {
+  for _ in 0..tries_per_clock {
+    moments = choose_moments(edit rng, level)
+    glimpses = watch(start, faults, moments)
+    if not is_promising(glimpses) { continue }
+
+    puzzle = Puzzle.of(start, faults, moments) else continue
+    if level.hides_hour and not rollover.hides_hour(start, glimpses) { continue }
+    if needs_every_picture(glimpses) { return puzzle }
+  }
+
+  none
+}
+
+fn choose_faults(edit rng: random.Rng, level: Level) -> Bars {
+  var faults: Bars = 0
+  for place in Place.all {
+    count = rng.between(level.fewest_dead, level.most_dead)
+    for segment in rng.sample(Segment.all, count) { faults |= Bar { place, segment }.mask() }
+  }
+
+  faults
+}
+
+fn choose_moments(edit rng: random.Rng, level: Level) -> List<Minutes> {
+  var moments: List<Minutes> = [0], elapsed = 0
+  for _ in 1..level.pictures {
+    elapsed += rng.between(shortest_wait, level.longest_wait)
+    moments.push(elapsed)
+  }
+
+  moments
+}
+
+// The quick filters: each digit glows in every picture, no picture repeats, and the minute digits
+// leave only a short list to try.
+fn is_promising(glimpses: [Glimpse]) -> Bool {
+  glimpses.all(glimpse => shows_every_digit(glimpse))
+    and Set.of(glimpses.map(glimpse => glimpse.glowing)).size == glimpses.size
+    and rollover.fitting_minutes(glimpses).size <= most_minutes_to_try
+}
+
+fn shows_every_digit(glimpse: Glimpse) -> Bool {
+  Place.all.all(place => Segment.all.any(segment => Bar { place, segment }.is_in(glimpse.glowing)))
+}
+
+fn needs_every_picture(glimpses: [Glimpse]) -> Bool {
+  for at in 0..glimpses.size {
+    var others = copy glimpses
+    _ = others.remove(at)
+    if fitting_starts(others).size == 1 { return false }
+  }
+
+  true
+}

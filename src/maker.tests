@@ -1,0 +1,45 @@
+// These pin the puzzles that people may have printed, since their keys are made from the seed.
+test "a seed and a level always make the same puzzle" {
+  expect Level.all.map(level => summary(make(1, level)))
+    == ["02:42 [0, 37, 48]", "09:16 [0, 58, 109, 150]", "22:35 [0, 72, 160, 281]"]
+}
+
+fn summary(puzzle: Puzzle) -> Text {
+  "{clock.format(puzzle.start)} {puzzle.glimpses.map(glimpse => glimpse.elapsed)}"
+}
+
+test "a puzzle is as hard as its level says" {
+  set_time_limit(120s)
+  level = each(Level.all)
+  puzzle = make(each(0, 2, u64.max_value()), level)
+
+  expect puzzle.glimpses.size == level.pictures
+  for at in 1..level.pictures { expect 3 <= puzzle.wait_before(at) <= level.longest_wait }
+  for place in Place.all {
+    dead = Segment.all.count(segment => puzzle.verdict(Bar { place, segment }) == :dead)
+    expect dead <= level.most_dead
+  }
+
+  expect 2 <= rollover.fitting_minutes(puzzle.glimpses).size <= 4
+  if level == :hard { expect rollover.hides_hour(puzzle.start, puzzle.glimpses) }
+}
+
+test "seeds give varied puzzles, and some pass midnight" {
+  set_time_limit(120s)
+  puzzles = List.filled_by(30, seed => make(u64(seed), :easy))
+
+  expect Set.of(puzzles.map(puzzle => puzzle.start / 60)).size >= 10
+  expect Set.of(puzzles.map(puzzle => puzzle.start % 60)).size >= 15
+  expect puzzles.any(puzzle => puzzle.time(2) < puzzle.start)
+}
+
+test "a picture that adds nothing is noticed" {
+  expect needs_every_picture(watch(20 * 60 + 6, 0, [0, 1]))
+  expect not needs_every_picture(watch(20 * 60 + 6, 0, [0, 1, 2]))
+}
+
+test "a dark digit or a repeated picture isn't promising" {
+  expect is_promising(watch(20 * 60 + 6, 0, [0, 1]))
+  expect not is_promising(watch(20 * 60 + 6, clock.hour_bars, [0, 1]))
+  expect not is_promising(watch(20 * 60 + 6, 0, [0, 1, 1]))
+}
