@@ -1,0 +1,42 @@
+// These tests run the real main on a simulated machine.
+import server/scenarios { CommandResult, read_file, run_command }
+
+fn with_tool(scene: fn()) { scenarios.run(main, autostart: false, scene) }
+
+test "it prints a puzzle, or saves the same one" with scenarios {
+  with_tool(() => {
+    printed = run_command("--seed 1 --level easy")
+    expect printed.exit_code == 0 and printed.stderr == ""
+    expect printed.stdout.starts_with("<svg ") and printed.stdout.ends_with("</svg>\n")
+
+    expect run_command("-s 1 -l easy -o puzzle.svg") == CommandResult {}
+    expect read_file("puzzle.svg") == printed.stdout
+  })
+}
+
+test "a random puzzle names the seed that makes it again" with scenarios {
+  with_tool(() => {
+    sheet = run_command("--level easy").stdout
+    (_, some(rest)) = sheet.cut_text("seed ") else panic("the sheet names no seed")
+    (seed, _) = rest.cut(' ')
+    expect run_command("--level easy --seed {seed}").stdout == sheet
+  })
+}
+
+test "a wrong option is refused" with scenarios {
+  with_tool(() => {
+    for arguments in ["--level cruel", "--seed -1", "--seed 18446744073709551616", "extra"] {
+      refused = run_command(arguments)
+      expect refused.exit_code == 2 and refused.stdout == ""
+    }
+  })
+}
+
+test "a file that can't be saved is reported" with scenarios {
+  with_tool(() => {
+    expect run_command("-s 1 -l easy -o missing/puzzle.svg") == CommandResult {
+      exit_code: 1,
+      stderr: "motel-clock: \"missing/puzzle.svg\": no such file or folder\n",
+    }
+  })
+}

@@ -1,0 +1,55 @@
+// What the puzzle sheet and the key have in common. A page is 800 wide, with margins of 36.
+import markup
+import ./display
+import ./puzzle { Puzzle }
+
+const style: Html = embed "style.html"
+
+const row_height = 132
+
+// Wraps a page's body in an SVG document. The body is drawn from 160 down.
+pub fn document(caption: Str, height: Int, body: Html) -> Text {
+  page: Html = """
+    <svg xmlns="http://www.w3.org/2000/svg" width="800" height="{height}" viewBox="0 0 800 {height}">
+    <title>The Failing Motel Clock: {caption}</title>
+    {style}<filter id="glow" x="-20%" y="-40%" width="140%" height="180%">
+    <feGaussianBlur stdDeviation="4"/>
+    <feMerge><feMergeNode/><feMergeNode in="SourceGraphic"/></feMerge>
+    </filter>
+    <rect class="paper" width="800" height="{height}"/>
+    <text class="title" x="36" y="80">The Failing Motel Clock</text>
+    <text x="36" y="110">{caption}</text>
+    {body}
+    </svg>
+
+    """
+  page.xml()
+}
+
+pub fn timeline_height(puzzle: Puzzle) -> Int { puzzle.glimpses.size * row_height }
+
+// A row for each picture, with the wait before it. `beside` fills the right of a row, from 520 on.
+pub fn timeline(puzzle: Puzzle, top: Int, beside: fn(Size) -> Html) -> Html {
+  var rows = List<Html>()
+  for at, glimpse in puzzle.glimpses {
+    (when, after) = if at == 0 {
+      ("First", "look")
+    } else {
+      (puzzle.wait_before(at).with_noun("minute", "minutes"), "later")
+    }
+
+    rows.push("""
+      <g class="row" transform="translate(0 {top + at * row_height})">
+      <circle class="stop" cx="43" cy="50" r="7"/>
+      <text class="strong" x="60" y="56">{when}</text>
+      <text x="60" y="76">{after}</text>
+      {display.draw_sign(186, glimpse.glowing)}
+      {beside(at)}
+      </g>
+
+      """)
+  }
+
+  last_stop = top + 50 + (puzzle.glimpses.size - 1) * row_height
+  "<line class='rule' x1='43' y1='{top + 50}' x2='43' y2='{last_stop}'/>\n{rows}"
+}

@@ -1,0 +1,17 @@
+<style>
+text { font: 15px Helvetica, Arial, "Liberation Sans", sans-serif; fill: #232741 }
+.title { font: italic bold 34px Georgia, "Liberation Serif", serif }
+.strong { font-weight: bold; font-size: 17px }
+.small { font-size: 12px; fill: #62657a }
+
+.paper { fill: #fffdf7 }
+.rule { stroke: #c9c5b8; stroke-width: 2; fill: none }
+.stop { fill: #1f8a8c }
+.cabinet { fill: #1f8a8c }
+.glass { fill: #13111f }
+
+.glowing { fill: #ffb84d }
+.dark { fill: #312c42 }
+.blank { fill: #ffffff; stroke: #a39f93; stroke-width: 0.8 }
+.inked { fill: #232741 }
+</style>
