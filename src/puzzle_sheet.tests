@@ -1,0 +1,52 @@
+import ./maker { Level }
+import ./reader { Row, all_spots, must_be_dead, read_rows, readings, solve }
+
+fn without(rows: [Row], at: Size) -> List<Row> {
+  var others = copy rows
+  dropped = others.remove(at)
+  if at < others.size { others[at].wait += dropped.wait }
+  others
+}
+
+test "a reader finds just one start, and needs the rollover and every picture" {
+  set_time_limit(120s)
+  level = each(Level.all)
+  puzzle = maker.make(each(1, 2, 3, 4), level)
+  rows = read_rows(draw(puzzle, ""))
+
+  [start] = solve(rows, all_spots()) else panic("there should be just one answer")
+  expect start.text() == clock.format(puzzle.start)
+  expect readings(start, rows).any(time => time.hour != start.hour)
+  for at in 0..rows.size { expect solve(without(rows, at), all_spots()).size > 1 }
+
+  minute_spots = all_spots().filter(spot => spot.digit >= 2)
+  dead = must_be_dead(start, rows, minute_spots)
+  expect solve(rows, minute_spots).any(decoy => must_be_dead(decoy, rows, minute_spots) != dead)
+
+  if level == :hard {
+    hour_spots = all_spots().filter(spot => spot.digit < 2)
+    expect solve(rows, hour_spots).any(decoy => decoy.hour != start.hour)
+  }
+}
+
+test "the sheet gives nothing away" {
+  puzzle = maker.make(each(1, 2), :easy)
+  sheet = draw(puzzle, "")
+
+  for at, row in read_rows(sheet) {
+    expect not sheet.contains(clock.format(puzzle.time(at)))
+    expect row.faces[0].looks.size == 28
+    expect row.faces[0].looks.all((_, look) => look == "glowing" or look == "dark")
+    expect row.faces[1..].all(face => face.looks.all((_, look) => look == "blank"))
+  }
+}
+
+test "the chart shows the digits that the clock uses" {
+  digit = each(0..10)
+  chart = reader.read_bars(chart_entry(digit).text())
+
+  expect chart.looks.size == 7
+  for spot, look in chart.looks {
+    expect (look == "inked") == reader.lights(digit, spot.letter)
+  }
+}
