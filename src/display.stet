@@ -3,7 +3,7 @@ import markup
 import ./clock { Bar, Bars, Place, Segment }
 
 // How a bar is drawn. Each is a class in style.html.
-pub type Look = glowing | dark | blank | inked
+pub type Look = glowing | dark | blank | inked | unlit | dead | unknown
 
 // A bar runs from its first tip to the right, or else downward.
 table first_tip(segment: Segment) -> (Int, Int) {
@@ -26,7 +26,7 @@ table left_edge(place: Place) -> Int {
 // A bar's corners, as distances along it and across it from its first tip.
 const outline = [(0, 0), (4, -4), (30, -4), (34, 0), (30, 4), (4, 4)]
 
-fn draw_bar(left: Int, segment: Segment, look: Look) -> Html {
+pub fn draw_bar(left: Int, segment: Segment, look: Look) -> Html {
   (x, y) = first_tip(segment)
   is_level = segment is :top | :middle | :bottom
   corners = outline.map(((along, across)) => {

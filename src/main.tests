@@ -1,5 +1,6 @@
 // These tests run the real main on a simulated machine.
 import server/scenarios { CommandResult, read_file, run_command }
+import ./reader
 
 fn with_tool(scene: fn()) { scenarios.run(main, autostart: false, scene) }
 
@@ -20,6 +21,25 @@ test "a random puzzle names the seed that makes it again" with scenarios {
     (_, some(rest)) = sheet.cut_text("seed ") else panic("the sheet names no seed")
     (seed, _) = rest.cut(' ')
     expect run_command("--level easy --seed {seed}").stdout == sheet
+  })
+}
+
+test "the key belongs to the puzzle with the same seed and level" with scenarios {
+  with_tool(() => {
+    sheet = run_command("--seed 2 --level easy").stdout
+    key = run_command("--seed 2 --level easy --key").stdout
+    expect sheet.contains("Puzzle · seed 2 · easy") and key.contains("Key · seed 2 · easy")
+
+    [start] = reader.solve(reader.read_rows(sheet), reader.all_spots()) else panic("no one answer")
+    expect key.contains("The first look was at {start.text()}.")
+  })
+}
+
+test "a key to a random puzzle that nobody has seen is refused" with scenarios {
+  with_tool(() => {
+    refused = run_command("--key")
+    expect refused.exit_code == 2 and refused.stdout == ""
+    expect refused.stderr.contains("--key needs the --seed")
   })
 }
 

@@ -28,8 +28,8 @@ pub fn document(caption: Str, height: Int, body: Html) -> Text {
 
 pub fn timeline_height(puzzle: Puzzle) -> Int { puzzle.glimpses.size * row_height }
 
-// A row for each picture, with the wait before it. `beside` fills the right of a row, from 520 on.
-pub fn timeline(puzzle: Puzzle, top: Int, beside: fn(Size) -> Html) -> Html {
+// A row for each picture, with the wait before it. `beside` fills the column under `heading`.
+pub fn timeline(puzzle: Puzzle, top: Int, heading: Str, beside: fn(Size) -> Html) -> Html {
   var rows = List<Html>()
   for at, glimpse in puzzle.glimpses {
     (when, after) = if at == 0 {
@@ -51,5 +51,10 @@ pub fn timeline(puzzle: Puzzle, top: Int, beside: fn(Size) -> Html) -> Html {
   }
 
   last_stop = top + 50 + (puzzle.glimpses.size - 1) * row_height
-  "<line class='rule' x1='43' y1='{top + 50}' x2='43' y2='{last_stop}'/>\n{rows}"
+  """
+    <text class="small" x="331" y="{top - 10}" text-anchor="middle">WHAT THE GUEST SEES</text>
+    <text class="small" x="639" y="{top - 10}" text-anchor="middle">{heading}</text>
+    <line class="rule" x1="43" y1="{top + 50}" x2="43" y2="{last_stop}"/>
+    {rows}
+    """
 }

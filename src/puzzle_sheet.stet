@@ -14,13 +14,11 @@ const story: Html = """
   """
 
 pub fn draw(puzzle: Puzzle, caption: Str) -> Text {
-  pictures = page.timeline(puzzle, timeline_top, _ => blank_face(18))
+  pictures = page.timeline(puzzle, timeline_top, "PENCIL IN THE TRUE TIME", _ => blank_face(18))
   bottom = timeline_top + page.timeline_height(puzzle)
   page.document(caption, bottom + 170, """
     {story}
     {digit_chart()}
-    <text class="small" x="331" y="{timeline_top - 10}" text-anchor="middle">WHAT THE GUEST SEES</text>
-    <text class="small" x="639" y="{timeline_top - 10}" text-anchor="middle">PENCIL IN THE TRUE TIME</text>
     {pictures}
     <g transform="translate(0 {bottom})">{questions()}</g>
     """)

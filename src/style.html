@@ -2,6 +2,9 @@
 text { font: 15px Helvetica, Arial, "Liberation Sans", sans-serif; fill: #232741 }
 .title { font: italic bold 34px Georgia, "Liberation Serif", serif }
 .strong { font-weight: bold; font-size: 17px }
+.answer { font-weight: bold; font-size: 22px; fill: #14696b }
+.right { font-weight: bold; fill: #14696b }
+.wrong { fill: #62657a }
 .small { font-size: 12px; fill: #62657a }
 
 .paper { fill: #fffdf7 }
@@ -14,4 +17,7 @@ text { font: 15px Helvetica, Arial, "Liberation Sans", sans-serif; fill: #232741
 .dark { fill: #312c42 }
 .blank { fill: #ffffff; stroke: #a39f93; stroke-width: 0.8 }
 .inked { fill: #232741 }
+.unlit { fill: #f2efe5 }
+.dead { fill: #f2683f }
+.unknown { fill: #ffffff; stroke: #62657a; stroke-dasharray: 2 2 }
 </style>

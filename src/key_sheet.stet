@@ -1,0 +1,93 @@
+// The page that gives the answer, and the reasoning that leads to it.
+import markup
+import ./clock { Bar, Time, face, later }
+import ./display { Look }
+import ./evidence { Glimpse, Verdict }
+import ./page
+import ./puzzle { Puzzle }
+import ./rollover
+
+const trials_top = 268
+const line_height = 22
+
+table look_of(verdict: Verdict) -> Look {
+  :dead    => :dead
+  :working => :inked
+  :unknown => :unknown
+}
+
+pub fn draw(puzzle: Puzzle, caption: Str) -> Text {
+  minutes = rollover.fitting_minutes(puzzle.glimpses)
+  var trials = List<Html>()
+  for at, minute in minutes {
+    trials.push(trial(puzzle, minute, trials_top + at * line_height))
+  }
+
+  top = trials_top + minutes.size * line_height + 28
+  bottom = top + page.timeline_height(puzzle)
+  page.document(caption, bottom + 170, """
+    <text class="answer" x="36" y="188">The first look was at {clock.format(puzzle.start)}.</text>
+    <text x="36" y="217">A bar that glows in any picture works, so wherever it’s dark it is simply unlit. By that test, the minute digits</text>
+    <text x="36" y="238">allow {minutes.size} starts. Call the starting hour H, see where each one rolls over, and try that against the hour digits:</text>
+    {trials}
+    {page.timeline(puzzle, top, "THE READING, RESTORED", at => restored_reading(puzzle, at))}
+    <g class="findings" transform="translate(0 {bottom})">{findings(puzzle)}</g>
+    """)
+}
+
+// One starting minute, followed through the pictures. Only the true one can fit any hour, since the
+// puzzle has only one start.
+fn trial(puzzle: Puzzle, minute: Time, y: Int) -> Html {
+  steps = puzzle.glimpses.map(glimpse => trial_step(minute, glimpse)).join(" → ")
+  (style, outcome) = if minute == puzzle.start % 60 {
+    ("right", "Only H = {(puzzle.start / 60).zero_pad(2)} fits.")
+  } else {
+    ("wrong", "No hour fits.")
+  }
+
+  """
+    <text class="{style}" x="60" y="{y}">{steps}</text><text class="{style}" x="516" y="{y}">{outcome}</text>
+
+    """
+}
+
+fn trial_step(minute: Time, glimpse: Glimpse) -> Text {
+  hours = rollover.rollovers(minute, glimpse)
+  hour = if hours == 0 { "H" } else { "(H+{hours})" }
+  "{hour}:{(later(minute, glimpse.elapsed) % 60).zero_pad(2)}"
+}
+
+fn restored_look(puzzle: Puzzle, at: Size, bar: Bar) -> Look {
+  require at < puzzle.glimpses.size
+
+  // The bars that are filled in form the true time, and only a proved one is marked dead.
+  claim (result != :unlit) == bar.is_in(face(puzzle.time(at)))
+  claim if result == :dead { puzzle.verdict(bar) == :dead }
+
+  if bar.is_in(face(puzzle.time(at))) { look_of(puzzle.verdict(bar)) } else { :unlit }
+}
+
+fn restored_reading(puzzle: Puzzle, at: Size) -> Html {
+  """
+    <text class="answer" x="60" y="104">{clock.format(puzzle.time(at))}</text>
+    {display.draw_face(520, 18, :inked, bar => restored_look(puzzle, at, bar))}
+    """
+}
+
+fn findings(puzzle: Puzzle) -> Html {
+  """
+    <line class="rule" x1="36" y1="8" x2="764" y2="8"/>
+    <text class="strong" x="36" y="42">What the pictures prove about each bar</text>
+    {legend(72, :dead, "Dead: it’s dark at a time that should light it.")}
+    {legend(100, :working, "Working: it glows in at least one picture.")}
+    {legend(128, :unknown, "Can’t tell: none of these times lights it.")}
+    {display.draw_face(520, 56, :inked, bar => look_of(puzzle.verdict(bar)))}
+    """
+}
+
+fn legend(y: Int, verdict: Verdict, meaning: Str) -> Html {
+  """
+    <g transform="translate(31 {y - 4})">{display.draw_bar(0, :top, look_of(verdict))}</g>
+    <text x="82" y="{y + 5}">{meaning}</text>
+    """
+}

@@ -1,0 +1,66 @@
+import ./maker { Level }
+import ./puzzle_sheet
+import ./reader { all_spots, between, could_be_dead, could_be_working, read_rows, solve }
+
+test "the key says just what a reader can prove from the puzzle sheet" {
+  set_time_limit(120s)
+  puzzle = maker.make(each(1, 5, 6), each(Level.all))
+  rows = read_rows(puzzle_sheet.draw(puzzle, ""))
+  [start] = solve(rows, all_spots()) else panic("there should be just one answer")
+  times = reader.readings(start, rows)
+
+  (upper_part, some(findings)) =
+    draw(puzzle, "").cut_text("class=\"findings\"") else panic("the key has no findings")
+  expect upper_part.contains("The first look was at {start.text()}.")
+
+  chart = reader.read_faces(findings)[0]
+  for spot in all_spots() {
+    expected = match (could_be_dead(spot, rows), could_be_working(spot, times, rows)) {
+      (true, false) => "dead"
+      (true, true) => "unknown"
+      (false, _) => "inked"
+    }
+
+    expect chart.looks[spot] == expected
+  }
+
+  key_rows = read_rows(upper_part)
+  expect key_rows.size == rows.size
+  for at, row in key_rows {
+    expect row.wait == rows[at].wait and row.faces[0] == rows[at].faces[0]
+    expect row.source.contains(">{times[at].text()}<")
+    for spot in all_spots() {
+      expected = if row.glows(spot) {
+        "inked"
+      } else if times[at].lights(spot) {
+        "dead"
+      } else {
+        "unlit"
+      }
+
+      expect row.faces[1].looks[spot] == expected
+    }
+  }
+}
+
+test "the key tries every minute that a reader would have to" {
+  set_time_limit(120s)
+  puzzle = maker.make(each(1, 5), each(Level.all))
+  key = draw(puzzle, "")
+  minute_spots = all_spots().filter(spot => spot.digit >= 2)
+  minutes = solve(read_rows(key), minute_spots).filter(start => start.hour == 0)
+
+  expect key.count(">H:") == minutes.size and key.count("No hour fits.") == minutes.size - 1
+  for start in minutes { expect key.contains(">H:{start.minute.zero_pad(2)} → ") }
+}
+
+test "the reasoning follows each minute across midnight" {
+  key = draw(maker.make(0, :easy), "")
+
+  expect key.contains("The first look was at 23:36.")
+  expect between(key, "<text class=\"wrong\"", "\n")
+    == " x=\"60\" y=\"268\">H:06 → H:45 → (H+1):00</text>"
+      + "<text class=\"wrong\" x=\"516\" y=\"268\">No hour fits.</text>"
+  expect key.contains(">H:36 → (H+1):15 → (H+1):30<") and key.contains(">Only H = 23 fits.<")
+  expect key.contains(">00:15<") and key.contains(">00:30<")
+}
