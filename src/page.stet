@@ -4,6 +4,7 @@ import ./display
 import ./puzzle { Puzzle }
 
 const style: Html = embed "style.html"
+const banner: Html = embed "banner.html"
 
 const row_height = 132
 
@@ -17,8 +18,8 @@ pub fn document(caption: Str, height: Int, body: Html) -> Text {
     <feMerge><feMergeNode/><feMergeNode in="SourceGraphic"/></feMerge>
     </filter>
     <rect class="paper" width="800" height="{height}"/>
-    <text class="title" x="36" y="80">The Failing Motel Clock</text>
-    <text x="36" y="110">{caption}</text>
+    {banner}<text class="title" x="36" y="70">The Failing Motel Clock</text>
+    <text class="caption" x="36" y="98">{caption}</text>
     {body}
     </svg>
 

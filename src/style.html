@@ -1,6 +1,8 @@
 <style>
 text { font: 15px Helvetica, Arial, "Liberation Sans", sans-serif; fill: #232741 }
-.title { font: italic bold 34px Georgia, "Liberation Serif", serif }
+.title { font: italic bold 34px Georgia, "Liberation Serif", serif; fill: #fff3d1 }
+.caption { fill: #ffb84d }
+.vacancy { font-weight: bold; font-size: 12px; letter-spacing: 1px; fill: #7df0e3 }
 .strong { font-weight: bold; font-size: 17px }
 .answer { font-weight: bold; font-size: 22px; fill: #14696b }
 .right { font-weight: bold; fill: #14696b }
