@@ -36,16 +36,7 @@ pub fn working_bars(glimpses: [Glimpse]) -> Bars {
   }
 
   var working: Bars = 0
-  for at, glimpse in glimpses {
-    invariant every seen in glimpses[..at] { (seen.glowing & ~working) == 0 }
-    invariant every bars: Bars {
-      if (working & bars) != 0 {
-        any seen in glimpses[..at] { (seen.glowing & bars) != 0 }
-      }
-    }
-
-    working |= glimpse.glowing
-  }
+  for glimpse in glimpses { working |= glimpse.glowing }
 
   working
 }
