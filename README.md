@@ -21,7 +21,7 @@ the page, and `--key` needs the same two. A wrong option exits with 2, and a fai
 |-|-|-|-|-|
 | easy | 3 | 45 minutes | 1 to 3 | the minutes |
 | medium | 4 | 59 minutes | 2 to 4 | the minutes |
-| hard | 4 | 150 minutes | 3 to 5 | the minutes or the hour |
+| hard | 4 | 150 minutes | 3 to 5 | the minutes, and the hour |
 
 ## How far to trust it
 
@@ -37,6 +37,7 @@ the page, and `--key` needs the same two. A wrong option exits with 2, and a fai
 **Checked for each puzzle as it's made,** by code that's only tested: that it needs the rollover,
 that it needs every picture, and that a hard one hides its hour.
 
-**Only tested:** the digits' shapes, the SVG itself, the key's written reasoning, the command line,
-and that the search ends, which typically takes a tenth of a second. The tests read the SVG back by
-where each bar is drawn, solve it with a separate slow solver, and compare that with the key.
+**Only tested:** which bars each time lights (for all 1,440 times), the SVG itself, the key's
+written reasoning, the command line, and that the search ends, which usually takes under a tenth of
+a second. The tests read the SVG back by where each bar is drawn, solve it with a separate slow
+solver, and compare that with the key.

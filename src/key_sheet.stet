@@ -61,7 +61,7 @@ fn restored_look(puzzle: Puzzle, at: Size, bar: Bar) -> Look {
   require at < puzzle.glimpses.size
 
   // The bars that are filled in form the true time, and only a proved one is marked dead.
-  claim (result != :unlit) == bar.is_in(face(puzzle.time(at)))
+  claim if bar.is_in(face(puzzle.time(at))) { result is :inked | :dead } else { result == :unlit }
   claim if result == :dead { puzzle.verdict(bar) == :dead }
 
   if bar.is_in(face(puzzle.time(at))) { look_of(puzzle.verdict(bar)) } else { :unlit }

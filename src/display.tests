@@ -1,0 +1,13 @@
+import ./reader { Reading, all_spots }
+
+// The proofs take `face` on trust, so this tries it at every time of day.
+test "a working sign shows each time in the reader's own digits" {
+  set_time_limit(120s)
+  for time in 0..clock.minutes_per_day {
+    drawn = reader.read_faces(draw_sign(0, clock.face(time)).text())[0]
+    reading = Reading { hour: time / 60, minute: time % 60 }
+    for spot in all_spots() {
+      expect (drawn.looks[spot] == "glowing") == reading.lights(spot)
+    }
+  }
+}
