@@ -1,11 +1,36 @@
+import ./puzzle_sheet
+import ./reader { Row, all_spots }
+
 // These pin the puzzles that people may have printed, since their keys are made from the seed.
+// test/printed.sh pins many more.
 test "a seed and a level always make the same puzzle" {
   expect Level.all.map(level => summary(make(1, level)))
     == ["02:42 [0, 37, 48]", "09:16 [0, 58, 109, 150]", "22:35 [0, 72, 160, 281]"]
 }
 
+test "a seed and a level always make the same bars glow" {
+  expect pictures(1, :easy)
+    == ["bcdef adeg bc abdeg", "bcdef acdg bc abdfg", "bcdef acdg abc abdef"]
+  expect pictures(1, :medium) == ["abc abdf c acd", "bc abdef c bc", "bc b acd acd", "bc b c acd"]
+  expect pictures(1, :hard) == ["ae abe acd cg", "ae abc c c", "ae bc c cg", "ae abc c cg"]
+}
+
 fn summary(puzzle: Puzzle) -> Text {
   "{clock.format(puzzle.start)} {puzzle.glimpses.map(glimpse => glimpse.elapsed)}"
+}
+
+fn pictures(seed: u64, level: Level) -> List<Text> {
+  reader.read_rows(puzzle_sheet.draw(make(seed, level), "")).map(row => glowing_letters(row))
+}
+
+// A word for each digit, with the letters of the bars that glow.
+fn glowing_letters(row: Row) -> Text {
+  var words: List<Text> = ["", "", "", ""]
+  for spot in all_spots() {
+    if row.glows(spot) { words[spot.digit].add("{Char(spot.letter)}") }
+  }
+
+  words.join(" ")
 }
 
 test "a puzzle is as hard as its level says" {

@@ -1,0 +1,20 @@
+#!/bin/sh
+# Pins the puzzles that people may have printed, since a key is made again from its seed. Only the
+# waits and the bars count, so the rest of the page is free to change.
+set -eu
+
+check() {
+  for seed in $(seq 0 17) 999999 18446744073709551615; do
+    "$PROGRAM" --seed "$seed" --level "$1"
+  done > sheets
+
+  found=$(grep -oE "class='(glowing|dark)'|>[0-9]+ minutes<" sheets | cksum)
+  if [ "$found" != "$2" ]; then
+    echo "Some $1 seed now makes another puzzle: the checksum is $found, and was $2." >&2
+    exit 1
+  fi
+}
+
+check easy "2266158812 24799"
+check medium "1147450831 32287"
+check hard "617822425 31879"
