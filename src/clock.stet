@@ -39,6 +39,12 @@ pub fn Bar.mask(self) -> Bars { @segment.bit << @place.shift }
 
 pub fn Bar.is_in(self, bars: Bars) -> Bool { (bars & @mask()) != 0 }
 
+// A bar is a single bit, so sets of them can be reasoned about a bar at a time.
+pub proof fn is_one_bit(bar: Bar, first: Bars, second: Bars) {
+  claim bar.is_in(first & second) == (bar.is_in(first) and bar.is_in(second))
+  claim bar.is_in(first & ~second) == (bar.is_in(first) and not bar.is_in(second))
+}
+
 // The segments that form a digit. The 6 and the 9 have tails, and the 7 has no hook.
 pub table shape(digit: Digit) -> Bars {
   0 => 0b1111110

@@ -96,6 +96,12 @@ pub fn fitting_starts(glimpses: [Glimpse]) -> List<Time> {
 
 // What the pictures prove about a bar, given the starting time.
 pub fn verdict(bar: Bar, start: Time, glimpses: [Glimpse]) -> Verdict {
+  // Each verdict means just what the key's legend says.
+  claim (result == :working) == any glimpse in glimpses { bar.is_in(glimpse.glowing) }
+  claim if result != :working {
+    (result == :dead) == any glimpse in glimpses { bar.is_in(face(later(start, glimpse.elapsed))) }
+  }
+
   if bar.is_in(working_bars(glimpses)) { return :working }
   if bar.is_in(dead_bars(start, glimpses)) { :dead } else { :unknown }
 }

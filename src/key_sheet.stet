@@ -64,6 +64,14 @@ fn restored_look(puzzle: Puzzle, at: Size, bar: Bar) -> Look {
   claim if bar.is_in(face(puzzle.time(at))) { result is :inked | :dead } else { result == :unlit }
   claim if result == :dead { puzzle.verdict(bar) == :dead }
 
+  // The inked ones are those that glow in the picture, so every other one is marked dead.
+  claim (result == :inked) == bar.is_in(puzzle.glimpses[at].glowing)
+
+  spec working = evidence.working_bars(puzzle.glimpses)
+  prove evidence.fits(puzzle.start, puzzle.glimpses)
+  prove puzzle.glimpses[at].glowing == (face(puzzle.time(at)) & working)
+  proof clock.is_one_bit(bar, face(puzzle.time(at)), working)
+
   if bar.is_in(face(puzzle.time(at))) { look_of(puzzle.verdict(bar)) } else { :unlit }
 }
 
@@ -81,8 +89,16 @@ fn findings(puzzle: Puzzle) -> Html {
     {legend(72, :dead, "Dead: it’s dark at a time that should light it.")}
     {legend(100, :working, "Working: it glows in at least one picture.")}
     {legend(128, :unknown, "Can’t tell: none of these times lights it.")}
-    {display.draw_face(520, 56, :inked, bar => look_of(puzzle.verdict(bar)))}
+    {display.draw_face(520, 56, :inked, bar => finding_look(puzzle, bar))}
     """
+}
+
+fn finding_look(puzzle: Puzzle, bar: Bar) -> Look {
+  claim result is :dead | :inked | :unknown
+  claim (result == :dead) == (puzzle.verdict(bar) == :dead)
+  claim (result == :inked) == (puzzle.verdict(bar) == :working)
+
+  look_of(puzzle.verdict(bar))
 }
 
 fn legend(y: Int, verdict: Verdict, meaning: Str) -> Html {

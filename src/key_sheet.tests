@@ -43,6 +43,14 @@ test "the key says just what a reader can prove from the puzzle sheet" {
   }
 }
 
+test "the legend shows each kind of bar beside its own meaning" {
+  expect reader.read_legend(draw(maker.make(1, :easy), "")) == [
+    ("dead", "Dead: it’s dark at a time that should light it."),
+    ("inked", "Working: it glows in at least one picture."),
+    ("unknown", "Can’t tell: none of these times lights it."),
+  ]
+}
+
 test "the key tries every minute that a reader would have to" {
   set_time_limit(120s)
   puzzle = maker.make(each(1, 5), each(Level.all))

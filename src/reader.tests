@@ -70,6 +70,15 @@ pub fn read_rows(page: Str) -> List<Row> {
   })
 }
 
+// Each sample bar in the key's legend, and the words that are level with it.
+pub fn read_legend(key: Str) -> List<(Text, Text)> {
+  legend = between(key, "<g class=\"findings\"", "<g class=\"face\"")
+  legend.split_text("<g transform=\"translate(31 ").list()[1..].map(entry => {
+    baseline = number(entry.cut(')').0) + 9
+    (between(entry, "class='", "'"), between(entry, "y=\"{baseline}\">", "<"))
+  })
+}
+
 pub fn Row.glows(self, spot: Spot) -> Bool { @faces[0].looks[spot] == "glowing" }
 
 pub fn Reading.text(self) -> Text { "{@hour.zero_pad(2)}:{@minute.zero_pad(2)}" }
