@@ -69,6 +69,17 @@ pub fn face(time: Time) -> Bars {
     | (shape(minute % 10) << Place.minute_ones.shift)
 }
 
+// The minute digits show nothing but the minute, and the hour digits nothing but the hour.
+pub proof fn halves_are_separate(first: Time, second: Time) {
+  claim if first % 60 == second % 60 { (face(first) & minute_bars) == (face(second) & minute_bars) }
+  claim if first / 60 == second / 60 { (face(first) & hour_bars) == (face(second) & hour_bars) }
+}
+
+pub proof fn halves_cover_the_face(bar: Bar) {
+  claim bar.is_in(minute_bars) == (bar.place is :minute_tens | :minute_ones)
+  claim bar.is_in(hour_bars) == (bar.place is :hour_tens | :hour_ones)
+}
+
 pub fn later(time: Time, wait: Minutes) -> Time {
   claim result == time + wait or result == time + wait - minutes_per_day
 
