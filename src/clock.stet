@@ -1,4 +1,5 @@
 // A 24-hour clock: how its time advances, and which of its 28 bars each time lights.
+part proofs/clock
 
 pub const minutes_per_day = 1440
 
@@ -39,12 +40,6 @@ pub fn Bar.mask(self) -> Bars { @segment.bit << @place.shift }
 
 pub fn Bar.is_in(self, bars: Bars) -> Bool { (bars & @mask()) != 0 }
 
-// A bar is a single bit, so sets of them can be reasoned about a bar at a time.
-pub proof fn is_one_bit(bar: Bar, first: Bars, second: Bars) {
-  claim bar.is_in(first & second) == (bar.is_in(first) and bar.is_in(second))
-  claim bar.is_in(first & ~second) == (bar.is_in(first) and not bar.is_in(second))
-}
-
 // The segments that form a digit. The 6 and the 9 have tails, and the 7 has no hook.
 pub table shape(digit: Digit) -> Bars {
   0 => 0b1111110
@@ -67,17 +62,6 @@ pub fn face(time: Time) -> Bars {
     | (shape(hour % 10) << Place.hour_ones.shift)
     | (shape(minute / 10) << Place.minute_tens.shift)
     | (shape(minute % 10) << Place.minute_ones.shift)
-}
-
-// The minute digits show nothing but the minute, and the hour digits nothing but the hour.
-pub proof fn halves_are_separate(first: Time, second: Time) {
-  claim if first % 60 == second % 60 { (face(first) & minute_bars) == (face(second) & minute_bars) }
-  claim if first / 60 == second / 60 { (face(first) & hour_bars) == (face(second) & hour_bars) }
-}
-
-pub proof fn halves_cover_the_face(bar: Bar) {
-  claim bar.is_in(minute_bars) == (bar.place is :minute_tens | :minute_ones)
-  claim bar.is_in(hour_bars) == (bar.place is :hour_tens | :hour_ones)
 }
 
 pub fn later(time: Time, wait: Minutes) -> Time {

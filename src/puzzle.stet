@@ -20,7 +20,7 @@ pub type Puzzle {
   claim @glimpses.size >= 2 and @glimpses[0].elapsed == 0
   claim every at in 1..@glimpses.size { @glimpses[at - 1].elapsed < @glimpses[at].elapsed }
 
-  claim rollover.is_needed(@start, @glimpses)
+  claim rollover.needs_rollover(@start, @glimpses)
 
 // Returns none unless looking at this clock at these moments makes a puzzle.
 pub fn Puzzle.of(start: Time, faults: Bars, moments: [Minutes]) -> Puzzle? {

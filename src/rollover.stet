@@ -1,5 +1,7 @@
 // How far a reader gets without the rollover. The carry from 59 minutes into the next hour is all
 // that ties the two halves of the clock together, so that reader has to take each half by itself.
+part proofs/rollover
+
 import ./clock { Bar, Bars, Time, face, hour_bars, later, minute_bars }
 import ./evidence { Glimpse, dead_bars, explains, fits, fitting_starts }
 
@@ -18,22 +20,6 @@ pub spec fn fits_part(part: Bars, start: Time, glimpses: [Glimpse]) -> Bool {
 // The same pictures, with everything but these bars covered up.
 fn only(bars: Bars, glimpses: [Glimpse]) -> List<Glimpse> {
   glimpses.map(glimpse => Glimpse { ..glimpse, glowing: glimpse.glowing & bars })
-}
-
-// Covering up the other bars is the same as supposing that they're dead.
-proof fn covering_up_is_exact(part: Bars, start: Time, glimpses: [Glimpse]) {
-  claim fits(start, only(part, glimpses)) == fits_part(part, start, glimpses)
-
-  spec covered = only(part, glimpses)
-  prove if fits(start, covered) {
-    explains_part(part, start, ~evidence.working_bars(covered), glimpses)
-  }
-
-  prove every dead: Bars {
-    if explains_part(part, start, dead, glimpses) { fits(start, covered) }
-  } by {
-    prove explains(start, dead | ~part, covered)
-  }
 }
 
 // The starting minutes that fit the minute digits, each as a time from 00:00 to 00:59.
@@ -71,11 +57,48 @@ pub fn hides_hour(start: Time, glimpses: [Glimpse]) -> Bool {
 }
 
 // How often the minutes have rolled over into a new hour by the time of this picture.
-pub fn rollovers(start: Time, glimpse: Glimpse) -> Int { (start % 60 + glimpse.elapsed) / 60 }
+pub fn rollovers(start: Time, glimpse: Glimpse) -> Int {
+  claim result * 60 + later(start, glimpse.elapsed) % 60 == start % 60 + glimpse.elapsed
 
-// Whether the minutes roll over, and a reader who ignores that can't tell dead bars from unlit
-// ones. That needs a decoy: a wrong minute that fits the minute digits, with other bars dead.
+  (start % 60 + glimpse.elapsed) / 60
+}
+
+// Whether a reader who supposes this start has to conclude that the bar is dead.
+pub spec fn seems_dead(bar: Bar, start: Time, glimpses: [Glimpse]) -> Bool {
+  any glimpse in glimpses {
+    bar.is_in(face(later(start, glimpse.elapsed))) and not bar.is_in(glimpse.glowing)
+  }
+}
+
+// Whether some bar of the minute digits seems dead from one start, and only unlit from the other.
+pub spec fn mixes_up_bars(decoy: Time, start: Time, glimpses: [Glimpse]) -> Bool {
+  any bar: Bar {
+    bar.is_in(minute_bars) and seems_dead(bar, decoy, glimpses) != seems_dead(bar, start, glimpses)
+  }
+}
+
+// The minutes roll over, and a reader who ignores that can't tell dead bars from unlit ones. That
+// needs a decoy: a wrong minute that fits the minute digits, with other bars dead.
+pub spec fn needs_rollover(start: Time, glimpses: [Glimpse]) -> Bool {
+  (any glimpse in glimpses { start % 60 + glimpse.elapsed >= 60 }) and any decoy: Time {
+    decoy < 60
+      and decoy != start % 60
+      and fits_part(minute_bars, decoy, glimpses)
+      and mixes_up_bars(decoy, start, glimpses)
+  }
+}
+
 pub fn is_needed(start: Time, glimpses: [Glimpse]) -> Bool {
+  claim result == needs_rollover(start, glimpses)
+
+  proof true_minute_is_no_decoy(start, glimpses)
+  prove every decoy: Time {
+    mixes_up_bars(decoy, start, glimpses)
+      == ((dead_bars(decoy, glimpses) & minute_bars) != (dead_bars(start, glimpses) & minute_bars))
+  } by {
+    mixed_up_bars_differ(decoy, start, glimpses)
+  }
+
   dead = dead_bars(start, glimpses) & minute_bars
   glimpses.any(glimpse => rollovers(start, glimpse) > 0)
     and fitting_minutes(glimpses).any(decoy => (dead_bars(decoy, glimpses) & minute_bars) != dead)

@@ -1,0 +1,41 @@
+// How the clock's bars are laid out as bits, for the proofs in other modules.
+part of clock
+
+// A bar is a single bit, so sets of them can be reasoned about a bar at a time.
+pub proof fn is_one_bit(bar: Bar, first: Bars, second: Bars) {
+  claim bar.is_in(first & second) == (bar.is_in(first) and bar.is_in(second))
+  claim bar.is_in(first & ~second) == (bar.is_in(first) and not bar.is_in(second))
+}
+
+// The minute digits show nothing but the minute, and the hour digits nothing but the hour.
+pub proof fn halves_are_separate(first: Time, second: Time) {
+  claim if first % 60 == second % 60 { (face(first) & minute_bars) == (face(second) & minute_bars) }
+  claim if first / 60 == second / 60 { (face(first) & hour_bars) == (face(second) & hour_bars) }
+}
+
+pub proof fn halves_cover_the_face(bar: Bar) {
+  claim bar.is_in(minute_bars) == (bar.place is :minute_tens | :minute_ones)
+  claim bar.is_in(hour_bars) == (bar.place is :hour_tens | :hour_ones)
+}
+
+// The minute digits have no bits but those of their 14 bars.
+pub proof fn differ_in_some_bar(first: Bars, second: Bars) {
+  claim ((first & minute_bars) != (second & minute_bars)) == any bar: Bar {
+    bar.is_in(minute_bars) and bar.is_in(first) != bar.is_in(second)
+  }
+
+  differ_in_some_segment(:minute_tens, first, second)
+  differ_in_some_segment(:minute_ones, first, second)
+}
+
+proof fn differ_in_some_segment(place: Place, first: Bars, second: Bars) {
+  claim if ((first ^ second) & (0b1111111 << place.shift)) != 0 {
+    any bar: Bar { bar.place == place and bar.is_in(first) != bar.is_in(second) }
+  }
+
+  spec differing = Segment.all.first_where(segment => Bar { place, segment }.is_in(first ^ second))
+  spec bar = Bar { place, segment: differing else :top }
+  prove if ((first ^ second) & (0b1111111 << place.shift)) != 0 {
+    bar.is_in(first) != bar.is_in(second)
+  }
+}

@@ -1,0 +1,62 @@
+// Why the sets of bits that rollover.stet works with mean what its spec functions say.
+part of rollover
+
+// Covering up the other bars is the same as supposing that they're dead.
+proof fn covering_up_is_exact(part: Bars, start: Time, glimpses: [Glimpse]) {
+  claim fits(start, only(part, glimpses)) == fits_part(part, start, glimpses)
+
+  spec covered = only(part, glimpses)
+  prove if fits(start, covered) {
+    explains_part(part, start, ~evidence.working_bars(covered), glimpses)
+  }
+
+  prove every dead: Bars {
+    if explains_part(part, start, dead, glimpses) { fits(start, covered) }
+  } by {
+    prove explains(start, dead | ~part, covered)
+  }
+}
+
+proof fn dead_bars_seem_dead(bar: Bar, start: Time, glimpses: [Glimpse]) {
+  claim bar.is_in(dead_bars(start, glimpses)) == seems_dead(bar, start, glimpses)
+
+  prove every glimpse in glimpses {
+    bar.is_in(glimpse.missing(start))
+      == (bar.is_in(face(later(start, glimpse.elapsed))) and not bar.is_in(glimpse.glowing))
+  } by {
+    clock.is_one_bit(bar, face(later(start, glimpse.elapsed)), glimpse.glowing)
+  }
+}
+
+proof fn mixed_up_bars_differ(decoy: Time, start: Time, glimpses: [Glimpse]) {
+  claim mixes_up_bars(decoy, start, glimpses)
+    == ((dead_bars(decoy, glimpses) & minute_bars) != (dead_bars(start, glimpses) & minute_bars))
+
+  clock.differ_in_some_bar(dead_bars(decoy, glimpses), dead_bars(start, glimpses))
+  prove every bar: Bar {
+    bar.is_in(dead_bars(decoy, glimpses)) == seems_dead(bar, decoy, glimpses)
+      and bar.is_in(dead_bars(start, glimpses)) == seems_dead(bar, start, glimpses)
+  } by {
+    dead_bars_seem_dead(bar, decoy, glimpses)
+    dead_bars_seem_dead(bar, start, glimpses)
+  }
+}
+
+proof fn true_minute_is_no_decoy(start: Time, glimpses: [Glimpse]) {
+  claim not mixes_up_bars(start % 60, start, glimpses)
+
+  prove every bar: Bar {
+    if bar.is_in(minute_bars) {
+      seems_dead(bar, start % 60, glimpses) == seems_dead(bar, start, glimpses)
+    }
+  } by {
+    prove every glimpse in glimpses {
+      bar.is_in(face(later(start % 60, glimpse.elapsed)))
+        == bar.is_in(face(later(start, glimpse.elapsed)))
+    } by {
+      clock.halves_are_separate(later(start % 60, glimpse.elapsed), later(start, glimpse.elapsed))
+      clock.is_one_bit(bar, face(later(start % 60, glimpse.elapsed)), minute_bars)
+      clock.is_one_bit(bar, face(later(start, glimpse.elapsed)), minute_bars)
+    }
+  }
+}
