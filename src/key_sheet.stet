@@ -1,11 +1,11 @@
 // The page that gives the answer, and the reasoning that leads to it.
 import markup
-import ./clock { Bar, Time, face, later }
+import ./clock { Bar, face }
 import ./display { Look }
-import ./evidence { Glimpse, Verdict }
+import ./evidence { Verdict }
 import ./page
 import ./puzzle { Puzzle }
-import ./rollover
+import ./reasoning { Trial }
 
 const trials_top = 268
 const line_height = 22
@@ -17,44 +17,29 @@ table look_of(verdict: Verdict) -> Look {
 }
 
 pub fn draw(puzzle: Puzzle, caption: Str) -> Text {
-  minutes = rollover.fitting_minutes(puzzle.glimpses)
-  var trials = List<Html>()
-  for at, minute in minutes {
-    trials.push(trial(puzzle, minute, trials_top + at * line_height))
-  }
+  trials = reasoning.trials(puzzle)
+  var lines = List<Html>()
+  for at, trial in trials { lines.push(trial_line(trial, trials_top + at * line_height)) }
 
-  top = trials_top + minutes.size * line_height + 28
+  top = trials_top + trials.size * line_height + 28
   bottom = top + page.timeline_height(puzzle)
   page.document(caption, bottom + 170, """
     <text class="answer" x="36" y="188">The first look was at {clock.format(puzzle.start)}.</text>
     <text x="36" y="217">A bar that glows in any picture works, so wherever it’s dark it is simply unlit. By that test, the minute digits</text>
-    <text x="36" y="238">allow {minutes.size} starts. Call the starting hour H, see where each one rolls over, and try that against the hour digits:</text>
-    {trials}
+    <text x="36" y="238">allow {trials.size} starts. Call the starting hour H, see where each one rolls over, and try that against the hour digits:</text>
+    {lines}
     {page.timeline(puzzle, top, "THE READING, RESTORED", at => restored_reading(puzzle, at))}
     <g class="findings" transform="translate(0 {bottom})">{findings(puzzle)}</g>
     """)
 }
 
-// One starting minute, followed through the pictures. Only the true one can fit any hour, since the
-// puzzle has only one start.
-fn trial(puzzle: Puzzle, minute: Time, y: Int) -> Html {
-  steps = puzzle.glimpses.map(glimpse => trial_step(minute, glimpse)).join(" → ")
-  (style, outcome) = if minute == puzzle.start % 60 {
-    ("right", "Only H = {(puzzle.start / 60).zero_pad(2)} fits.")
-  } else {
-    ("wrong", "No hour fits.")
-  }
-
+fn trial_line(trial: Trial, y: Int) -> Html {
+  steps = trial.steps.map(step => step.words()).join(" → ")
+  style = if trial.hour is none { "wrong" } else { "right" }
   """
-    <text class="{style}" x="60" y="{y}">{steps}</text><text class="{style}" x="516" y="{y}">{outcome}</text>
+    <text class="{style}" x="60" y="{y}">{steps}</text><text class="{style}" x="516" y="{y}">{trial.outcome()}</text>
 
     """
-}
-
-fn trial_step(minute: Time, glimpse: Glimpse) -> Text {
-  hours = rollover.rollovers(minute, glimpse)
-  hour = if hours == 0 { "H" } else { "(H+{hours})" }
-  "{hour}:{(later(minute, glimpse.elapsed) % 60).zero_pad(2)}"
 }
 
 fn restored_look(puzzle: Puzzle, at: Size, bar: Bar) -> Look {

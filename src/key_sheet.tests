@@ -1,6 +1,8 @@
 import ./maker { Level }
 import ./puzzle_sheet
-import ./reader { all_spots, between, could_be_dead, could_be_working, read_rows, solve }
+import ./reader {
+  Reading, Row, all_spots, between, could_be_dead, could_be_working, read_rows, solve,
+}
 
 test "the key says just what a reader can prove from the puzzle sheet" {
   set_time_limit(120s)
@@ -71,4 +73,37 @@ test "the reasoning follows each minute across midnight" {
       + "<text class=\"wrong\" x=\"516\" y=\"268\">No hour fits.</text>"
   expect key.contains(">H:36 → (H+1):15 → (H+1):30<") and key.contains(">Only H = 23 fits.<")
   expect key.contains(">00:15<") and key.contains(">00:30<")
+}
+
+test "the reasoning counts every rollover" {
+  set_time_limit(120s)
+  expect reader.read_trials(draw(maker.make(11, :hard), "")) == [
+    ("wrong", "H:06 → (H+1):45 → (H+2):40 → (H+4):04", "No hour fits."),
+    ("right", "H:36 → (H+2):15 → (H+3):10 → (H+4):34", "Only H = 05 fits."),
+  ]
+}
+
+test "the reasoning is word for word what a reader works out from the pictures" {
+  set_time_limit(120s)
+  key = draw(maker.make(each(0, 3, 7), each(Level.all)), "")
+  rows = read_rows(key)
+  answers = solve(rows, all_spots())
+  minute_spots = all_spots().filter(spot => spot.digit >= 2)
+  minutes = solve(rows, minute_spots).filter(start => start.hour == 0)
+
+  expect key.contains(">allow {minutes.size} starts.")
+  expect reader.read_trials(key) == minutes.map(start => expected_trial(start, rows, answers))
+}
+
+// The start is in hour 0, so each reading's hour is how many times it has rolled over.
+fn expected_trial(start: Reading, rows: [Row], answers: [Reading]) -> (Text, Text, Text) {
+  steps = reader.readings(start, rows)
+    .map(time => "(H+{time.hour}):{time.minute.zero_pad(2)}".replace("(H+0)", "H"))
+    .join(" → ")
+
+  match answers.filter(answer => answer.minute == start.minute) {
+    [] => ("wrong", steps, "No hour fits.")
+    [answer] => ("right", steps, "Only H = {answer.hour.zero_pad(2)} fits.")
+    else => panic("several hours fit")
+  }
 }

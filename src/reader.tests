@@ -70,6 +70,14 @@ pub fn read_rows(page: Str) -> List<Row> {
   })
 }
 
+// Each line of the key's reasoning: its class, its steps and its outcome.
+pub fn read_trials(key: Str) -> List<(Text, Text, Text)> {
+  key.lines().filter(line => line.contains(">H:")).map(line => {
+    [steps, outcome, _] = line.split_text("</text>").list() else panic("a trial has two parts")
+    (between(line, "class=\"", "\""), between(steps, ">", "<"), between(outcome, ">", "<"))
+  })
+}
+
 // Each sample bar in the key's legend, and the words that are level with it.
 pub fn read_legend(key: Str) -> List<(Text, Text)> {
   legend = between(key, "<g class=\"findings\"", "<g class=\"face\"")

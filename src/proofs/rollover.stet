@@ -60,3 +60,19 @@ proof fn true_minute_is_no_decoy(start: Time, glimpses: [Glimpse]) {
     }
   }
 }
+
+// The minute digits never rule out the true minute.
+pub proof fn true_minute_fits(start: Time, glimpses: [Glimpse]) {
+  require fits(start, glimpses)
+  claim fits_part(minute_bars, start % 60, glimpses)
+
+  spec dead = ~evidence.working_bars(glimpses)
+  prove every glimpse in glimpses {
+    (face(later(start % 60, glimpse.elapsed)) & minute_bars)
+      == (face(later(start, glimpse.elapsed)) & minute_bars)
+  } by {
+    clock.halves_are_separate(later(start % 60, glimpse.elapsed), later(start, glimpse.elapsed))
+  }
+
+  prove explains_part(minute_bars, start % 60, dead, glimpses)
+}
