@@ -16,6 +16,7 @@ pub spec fn explains(start: Time, dead: Bars, glimpses: [Glimpse]) -> Bool {
 // What a guest sees of a clock with these bars dead, at each of these moments after the start.
 pub fn watch(start: Time, dead: Bars, moments: [Minutes]) -> List<Glimpse> {
   claim explains(start, dead, result)
+  claim result.map(glimpse => glimpse.elapsed) == moments
 
   moments.map(elapsed => Glimpse { elapsed, glowing: face(later(start, elapsed)) & ~dead })
 }

@@ -24,7 +24,9 @@ pub type Puzzle {
 
 // Returns none unless looking at this clock at these moments makes a puzzle.
 pub fn Puzzle.of(start: Time, faults: Bars, moments: [Minutes]) -> Puzzle? {
-  claim if result is some(puzzle) { puzzle.start == start }
+  claim if result is some(puzzle) {
+    puzzle.start == start and puzzle.glimpses == watch(start, faults, moments)
+  }
 
   if moments.size < 2 or moments[0] != 0 { return none }
   for at in 1..moments.size {
@@ -74,4 +76,14 @@ pub fn Puzzle.verdict(self, bar: Bar) -> Verdict {
   }
 
   evidence.verdict(bar, @start, @glimpses)
+}
+
+// Nothing but the carry into the hour rules out a wrong minute that fits the minute digits: in some
+// picture it has rolled over more or less often than the true one.
+pub proof fn only_the_carry_settles_it(puzzle: Puzzle, minute: Time) {
+  require minute < 60, minute != puzzle.start % 60
+  require rollover.fits_part(clock.minute_bars, minute, puzzle.glimpses)
+  claim not rollover.carries_alike(minute, puzzle.start, puzzle.glimpses)
+
+  rollover.same_carries_fit(puzzle.start, puzzle.faults, minute, puzzle.glimpses)
 }

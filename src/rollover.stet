@@ -63,6 +63,13 @@ pub fn rollovers(start: Time, glimpse: Glimpse) -> Int {
   (start % 60 + glimpse.elapsed) / 60
 }
 
+// Whether two starts have rolled over equally often in every picture.
+pub spec fn carries_alike(first: Time, second: Time, glimpses: [Glimpse]) -> Bool {
+  every glimpse in glimpses {
+    (first % 60 + glimpse.elapsed) / 60 == (second % 60 + glimpse.elapsed) / 60
+  }
+}
+
 // Whether a reader who supposes this start has to conclude that the bar is dead.
 pub spec fn seems_dead(bar: Bar, start: Time, glimpses: [Glimpse]) -> Bool {
   any glimpse in glimpses {

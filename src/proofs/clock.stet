@@ -13,6 +13,10 @@ pub proof fn halves_are_separate(first: Time, second: Time) {
   claim if first / 60 == second / 60 { (face(first) & hour_bars) == (face(second) & hour_bars) }
 }
 
+pub proof fn face_is_its_halves(time: Time) {
+  claim face(time) == (face(time) & (minute_bars | hour_bars))
+}
+
 pub proof fn halves_cover_the_face(bar: Bar) {
   claim bar.is_in(minute_bars) == (bar.place is :minute_tens | :minute_ones)
   claim bar.is_in(hour_bars) == (bar.place is :hour_tens | :hour_ones)
