@@ -86,6 +86,7 @@ pub fn fits(start: Time, glimpses: [Glimpse]) -> Bool {
 
 pub fn fitting_starts(glimpses: [Glimpse]) -> List<Time> {
   claim every start: Time { result.has(start) == fits(start, glimpses) }
+  claim every at in 1..result.size { result[at - 1] < result[at] }
 
   var starts = List<Time>()
   for start in 0..minutes_per_day {

@@ -1,8 +1,10 @@
 // The search for a puzzle. It only proposes: `Puzzle.of` decides what is one, and the filters here
 // just pick out the ones that are a pleasure to solve.
+part proofs/maker
+
 import random
 import ./clock { Bar, Bars, Minutes, Place, Segment, Time }
-import ./evidence { Glimpse, fitting_starts, watch }
+import ./evidence { Glimpse, explains, fits, fitting_starts, watch }
 import ./puzzle { Puzzle }
 import ./rollover
 
@@ -27,7 +29,44 @@ const clocks_per_minute = 5000
 // Many clocks can't make a puzzle at any moments, so each gets only a few tries.
 const tries_per_clock = 10
 
-pub fn make(seed: u64, level: Level) -> Puzzle {
+// There are as many pictures as the level says, and no wait is too short or too long.
+pub spec fn is_paced(glimpses: [Glimpse], level: Level) -> Bool {
+  glimpses.size == level.pictures and every at in 1..glimpses.size {
+    3 <= glimpses[at].elapsed - glimpses[at - 1].elapsed <= level.longest_wait
+  }
+}
+
+// No digit is ever wholly dark, and no two pictures look the same.
+pub spec fn is_lively(glimpses: [Glimpse]) -> Bool {
+  (every glimpse in glimpses {
+    every place: Place {
+      any segment: Segment { Bar { place, segment }.is_in(glimpse.glowing) }
+    }
+  })
+    and every first in 0..glimpses.size {
+      every second in 0..first { glimpses[first].glowing != glimpses[second].glowing }
+    }
+}
+
+// Some set of dead bars explains the pictures from another starting time.
+pub spec fn has_rival(start: Time, glimpses: [Glimpse]) -> Bool {
+  any other: Time {
+    other != start and any dead: Bars { explains(other, dead, glimpses) }
+  }
+}
+
+pub spec fn has_no_spare_picture(start: Time, glimpses: [Glimpse]) -> Bool {
+  every at in 0..glimpses.size { has_rival(start, glimpses[..at] + glimpses[at + 1..]) }
+}
+
+// It uses no port, so nothing but the seed and the level can decide the puzzle.
+pub fn make(seed: u64, level: Level) -> Puzzle uses nothing {
+  claim is_paced(result.glimpses, level)
+  claim is_lively(result.glimpses)
+  claim has_no_spare_picture(result.start, result.glimpses)
+  claim rollover.fitting_minutes(result.glimpses).size <= 4
+  claim if level == :hard { rollover.hides_hour(result.start, result.glimpses) }
+
   var rng = random.stream(seed, Int(level))
   loop {
     minute = rng.below(60)
@@ -40,6 +79,14 @@ pub fn make(seed: u64, level: Level) -> Puzzle {
 }
 
 fn choose_glimpses(edit rng: random.Rng, start: Time, faults: Bars, level: Level) -> Puzzle? {
+  claim if result is some(puzzle) {
+    is_paced(puzzle.glimpses, level)
+      and is_lively(puzzle.glimpses)
+      and has_no_spare_picture(puzzle.start, puzzle.glimpses)
+      and rollover.fitting_minutes(puzzle.glimpses).size <= 4
+      and if level == :hard { rollover.hides_hour(puzzle.start, puzzle.glimpses) }
+  }
+
   for _ in 0..tries_per_clock {
     moments = choose_moments(edit rng, level)
     glimpses = watch(start, faults, moments)
@@ -64,6 +111,9 @@ fn choose_faults(edit rng: random.Rng, level: Level) -> Bars {
 }
 
 fn choose_moments(edit rng: random.Rng, level: Level) -> List<Minutes> {
+  claim result.size == level.pictures
+  claim every at in 1..result.size { 3 <= result[at] - result[at - 1] <= level.longest_wait }
+
   var moments: List<Minutes> = [0], elapsed = 0
   for _ in 1..level.pictures {
     elapsed += rng.between(shortest_wait, level.longest_wait)
@@ -76,6 +126,10 @@ fn choose_moments(edit rng: random.Rng, level: Level) -> List<Minutes> {
 // The quick filters: each digit glows in every picture, no picture repeats, and the minute digits
 // leave only a short list to try.
 fn is_promising(glimpses: [Glimpse]) -> Bool {
+  claim if result {
+    is_lively(glimpses) and rollover.fitting_minutes(glimpses).size <= 4
+  }
+
   glimpses.all(glimpse => shows_every_digit(glimpse))
     and Set.of(glimpses.map(glimpse => glimpse.glowing)).size == glimpses.size
     and rollover.fitting_minutes(glimpses).size <= most_minutes_to_try
@@ -86,11 +140,29 @@ fn shows_every_digit(glimpse: Glimpse) -> Bool {
 }
 
 fn needs_every_picture(glimpses: [Glimpse]) -> Bool {
+  claim every start: Time {
+    if result and fits(start, glimpses) { has_no_spare_picture(start, glimpses) }
+  }
+
   for at in 0..glimpses.size {
-    var others = copy glimpses
-    _ = others.remove(at)
-    if fitting_starts(others).size == 1 { return false }
+    if is_spare(glimpses, at) { return false }
   }
 
   true
+}
+
+fn is_spare(glimpses: [Glimpse], at: Size) -> Bool {
+  require at < glimpses.size
+  claim every start: Time {
+    if not result and fits(start, glimpses) {
+      has_rival(start, glimpses[..at] + glimpses[at + 1..])
+    }
+  } by {
+    if not result and fits(start, glimpses) { leaves_a_rival(start, glimpses, at) }
+  }
+
+  var others = copy glimpses
+  _ = others.remove(at)
+  prove others == glimpses[..at] + glimpses[at + 1..]
+  fitting_starts(others).size == 1
 }

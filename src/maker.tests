@@ -33,6 +33,22 @@ fn glowing_letters(row: Row) -> Text {
   words.join(" ")
 }
 
+// The claims take their limits from this table.
+test "the levels are those in the README" {
+  expect Level.all.map(level => {
+    (level.name, level.pictures, level.longest_wait, level.fewest_dead, level.most_dead)
+  }) == [("easy", 3, 45, 1, 3), ("medium", 4, 59, 2, 4), ("hard", 4, 150, 3, 5)]
+}
+
+test "each digit has as many dead bars as the level says" (seed: u64, level: Level) {
+  var rng = random.new(seed)
+  faults = choose_faults(edit rng, level)
+  for place in Place.all {
+    dead = Segment.all.count(segment => Bar { place, segment }.is_in(faults))
+    expect level.fewest_dead <= dead <= level.most_dead
+  }
+}
+
 test "a puzzle is as hard as its level says" {
   set_time_limit(120s)
   level = each(Level.all)
@@ -56,6 +72,7 @@ test "seeds give varied puzzles, and some pass midnight" {
   expect Set.of(puzzles.map(puzzle => puzzle.start / 60)).size >= 10
   expect Set.of(puzzles.map(puzzle => puzzle.start % 60)).size >= 15
   expect puzzles.any(puzzle => puzzle.time(2) < puzzle.start)
+  expect not puzzles.any(puzzle => puzzle.start / 600 == 1 and puzzle.time(2) / 600 == 1)
 }
 
 test "a picture that adds nothing is noticed" {
