@@ -16,7 +16,7 @@ table look_of(verdict: Verdict) -> Look {
   :unknown => :unknown
 }
 
-pub fn draw(puzzle: Puzzle, caption: Str) -> Text {
+pub fn draw(puzzle: Puzzle, caption: Str) -> Text uses nothing {
   trials = reasoning.trials(puzzle)
   var lines = List<Html>()
   for at, trial in trials { lines.push(trial_line(trial, trials_top + at * line_height)) }

@@ -15,6 +15,19 @@ test "it prints a puzzle, or saves the same one" with scenarios {
   })
 }
 
+// The other tests draw their own pages, so this shows that main adds nothing but the caption.
+test "it prints the page of the seed and level that it was asked for" with scenarios {
+  set_time_limit(120s)
+  (arguments, level) = each(("-l easy", Level.easy), ("", Level.medium), ("-l hard", Level.hard))
+  puzzle = maker.make(3, level)
+  with_tool(() => {
+    expect run_command("-s 3 {arguments}").stdout
+      == puzzle_sheet.draw(puzzle, "Puzzle · seed 3 · {level.name}")
+    expect run_command("-s 3 -k {arguments}").stdout
+      == key_sheet.draw(puzzle, "Key · seed 3 · {level.name}")
+  })
+}
+
 test "a random puzzle names the seed that makes it again" with scenarios {
   with_tool(() => {
     sheet = run_command("--level easy").stdout

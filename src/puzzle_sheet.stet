@@ -13,7 +13,7 @@ const story: Html = """
   <text x="36" y="224">unlit one. Each wait counts from the picture before. Only one starting time fits: mind when the hour rolls over!</text>
   """
 
-pub fn draw(puzzle: Puzzle, caption: Str) -> Text {
+pub fn draw(puzzle: Puzzle, caption: Str) -> Text uses nothing {
   pictures = page.timeline(puzzle, timeline_top, "PENCIL IN THE TRUE TIME", _ => blank_face(18))
   bottom = timeline_top + page.timeline_height(puzzle)
   page.document(caption, bottom + 170, """

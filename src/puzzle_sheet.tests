@@ -41,6 +41,20 @@ test "the sheet gives nothing away" {
   }
 }
 
+// This would notice a hint anywhere, such as in an attribute, a color or the order of the bars.
+test "two sheets differ only in their waits and in which bars glow" {
+  set_time_limit(120s)
+  level = each(Level.all)
+  sheets = [0, 1, 3].map(seed => without_clues(draw(maker.make(u64(seed), level), "")))
+  expect sheets[0] == sheets[1] and sheets[0] == sheets[2]
+}
+
+fn without_clues(sheet: Str) -> Text {
+  var rest = sheet.replace("class='glowing'", "class='dark'")
+  for row in read_rows(sheet) { rest = rest.replace(">{row.wait} minutes<", "><") }
+  rest
+}
+
 test "the chart shows the digits that the clock uses" {
   digit = each(0..10)
   chart = reader.read_bars(chart_entry(digit).text())
