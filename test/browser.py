@@ -1,0 +1,166 @@
+#!/usr/bin/env python3
+"""Has Chromium draw some puzzles and their keys, and reads them as a person would: by where things
+land and what color the pixels are. It solves each sheet, and reads its key by the key's legend."""
+import html, itertools, json, os, pathlib, re, shutil, subprocess, sys
+from types import SimpleNamespace
+
+# These pass midnight, have four minutes to try, and roll over four times.
+PUZZLES = [(0, "easy"), (120, "medium"), (11, "hard")]
+DIGITS = "abcdef bc abdeg abcdg bcfg acdfg acdefg abc abcdefg abcdfg".split()
+SPOTS = list(itertools.product(range(4), "abcdefg"))
+
+
+def render(browser, sources):
+    probe = pathlib.Path(__file__).with_name("probe.js").read_text()
+    page = pathlib.Path("pages.html").resolve()
+    script = f"{probe}report({json.dumps(sources)})"
+    page.write_text(f"<body style='margin: 0'><script>{script}</script>")
+    # Chromium's sandbox can't start as root, and it's only shown our own pages.
+    flags = "--headless --no-sandbox --disable-gpu --disable-background-networking".split()
+    flags += [f"--user-data-dir={page.parent}/profile", "--virtual-time-budget=60000", "--dump-dom"]
+    dom = subprocess.check_output([browser, *flags, page.as_uri()], stderr=subprocess.DEVNULL,
+                                  timeout=120)
+    report = re.search(r"<body[^>]*>(\[.*\])</body>", dom.decode(), re.S)
+    assert report, "the browser couldn't draw the pages"
+    return json.loads(html.unescape(report[1]), object_hook=lambda item: SimpleNamespace(**item))
+
+
+def contrast(*colors):
+    """WCAG's ratio, from 1 for colors that are equally bright to 21 for black and white."""
+    def brightness(color):
+        assert color[3] == 255, "something is off the page"
+        levels = [c / 3294.6 if c <= 10 else ((c / 255 + 0.055) / 1.055) ** 2.4 for c in color]
+        return 0.2126 * levels[0] + 0.7152 * levels[1] + 0.0722 * levels[2] + 0.05
+
+    return max(map(brightness, colors)) / min(map(brightness, colors))
+
+
+def texts(page, pattern):
+    return sorted((text for text in page.texts if re.match(pattern, text.words)), key=lambda t: t.y)
+
+
+def read_digits(bars, count):
+    """Names each bar of a row of digits by its digit and its letter, going by position alone."""
+    assert len(bars) == 7 * count, f"{len(bars)} bars for {count} digits"
+    bars, named = sorted(bars, key=lambda bar: bar.x), {}
+    for digit in range(count):
+        down = sorted(bars[digit * 7:digit * 7 + 7], key=lambda bar: bar.y)
+        for level in (slice(1, 3), slice(4, 6)):
+            down[level] = sorted(down[level], key=lambda bar: bar.x)
+        named.update({(digit, letter): bar for letter, bar in zip("afbgecd", down)})
+    return named
+
+
+def glows(bar):
+    shine = contrast(bar.center, [0, 0, 0, 255])
+    assert shine > 7 or shine < 2.5, "a bar is neither glowing nor dark"
+    return shine > 7
+
+
+def read_rows(page):
+    rows, elapsed = [], 0
+    for label in texts(page, r"First$|\d+ minutes$"):
+        elapsed += 0 if label.words == "First" else int(label.words.split()[0])
+        bars = [bar for bar in page.bars if abs(bar.y - label.y) < 55]
+        sign = read_digits([bar for bar in bars if bar.x < 500], 4)
+        beside = read_digits([bar for bar in bars if bar.x >= 500], 4)
+        glowing = {spot for spot in SPOTS if glows(sign[spot])}
+        rows.append(SimpleNamespace(y=label.y, elapsed=elapsed, glowing=glowing, beside=beside))
+    return rows
+
+
+def clock(time):
+    return f"{time // 60 % 24:02}:{time % 60:02}"
+
+
+def lit(time):
+    shown = clock(time).replace(":", "")
+    return {(place, letter) for place, letter in SPOTS if letter in DIGITS[int(shown[place])]}
+
+
+def check_texts(page):
+    for text in page.texts:
+        assert contrast(text.darkest, text.brightest) > 3, f"can't read {text.words!r}"
+    for a, b in itertools.combinations(page.texts, 2):
+        apart = a.right <= b.left or b.right <= a.left or a.bottom <= b.top or b.bottom <= a.top
+        assert apart, f"{a.words!r} runs into {b.words!r}"
+
+
+def solve(sheet):
+    [label] = texts(sheet, "Its digits")
+    chart = read_digits([bar for bar in sheet.bars if abs(bar.y - label.y) < 35], 10)
+    for (digit, letter), bar in chart.items():
+        assert (contrast(bar.center, sheet.paper) > 3) == (letter in DIGITS[digit]), "wrong chart"
+
+    rows = read_rows(sheet)
+    working = set().union(*(row.glowing for row in rows))
+    starts = [start for start in range(1440)
+              if all(row.glowing == lit(start + row.elapsed) & working for row in rows)]
+    assert len(starts) == 1, f"{len(starts)} starts fit the sheet"
+    return starts[0], rows, working
+
+
+def read_legend(key):
+    """Returns a function that says what a bar means, by the sample that has its color."""
+    samples = {}
+    for meaning in ("Dead", "Working", "Can’t tell"):
+        [words] = texts(key, meaning + ":")
+        [sample] = [bar for bar in key.bars if abs(bar.y - words.y) < 8 and bar.x < words.x]
+        assert contrast(sample.darkest, key.paper) > 2, f"can't see the sample for {meaning}"
+        samples[meaning] = sample
+    for a, b in itertools.combinations(samples.values(), 2):
+        assert contrast(a.center, b.center) > 3, "two of the legend's samples look alike"
+
+    def meaning_of(bar):
+        for meaning, sample in samples.items():
+            if bar.center == sample.center:
+                return meaning
+        assert contrast(bar.center, key.paper) < 1.5, "a bar's color isn't in the legend"
+        return "unlit"
+
+    return meaning_of
+
+
+def check_key(key, start, sheet_rows, working):
+    assert texts(key, f"The first look was at {clock(start)}."), "wrong answer"
+    meaning_of, rows = read_legend(key), read_rows(key)
+    assert [(r.elapsed, r.glowing) for r in rows] == [(r.elapsed, r.glowing) for r in sheet_rows]
+
+    called_for = set()
+    for row, time in zip(rows, texts(key, r"\d\d:\d\d$"), strict=True):
+        assert time.words == clock(start + row.elapsed) and abs(time.y - row.y) < 55
+        called_for |= (reading := lit(start + row.elapsed))
+        for spot in SPOTS:
+            expected = "Working" if spot in row.glowing else "Dead" if spot in reading else "unlit"
+            assert meaning_of(row.beside[spot]) == expected, (time.words, spot, expected)
+
+    [heading] = texts(key, "What the pictures prove")
+    chart = read_digits([bar for bar in key.bars if bar.y > heading.y and bar.x >= 500], 4)
+    for spot in SPOTS:
+        expected = ("Working" if spot in working
+                    else "Dead" if spot in called_for else "Can’t tell")
+        assert meaning_of(chart[spot]) == expected, ("findings", spot, expected)
+
+    for steps, outcome in zip(texts(key, "H:"), texts(key, "No hour|Only H"), strict=True):
+        fits = int(steps.words[2:4]) == start % 60
+        assert outcome.words == (f"Only H = {start // 60:02} fits." if fits else "No hour fits.")
+        assert abs(outcome.y - steps.y) < 2, "an outcome isn't beside its steps"
+
+
+def main():
+    browser = shutil.which("chromium") or shutil.which("chromium-browser")
+    if not browser:
+        pathlib.Path(os.environ["SKIP_FILE"]).write_text("Chromium isn't installed")
+        return
+
+    commands = [[os.environ["PROGRAM"], "--seed", str(seed), "--level", level, *key]
+                for seed, level in PUZZLES for key in ([], ["--key"])]
+    pages = render(browser, [subprocess.check_output(command).decode() for command in commands])
+    for (seed, level), sheet, key in zip(PUZZLES, pages[::2], pages[1::2], strict=True):
+        print(f"reading seed {seed}, {level}", file=sys.stderr)
+        check_texts(sheet)
+        check_texts(key)
+        check_key(key, *solve(sheet))
+
+
+main()

@@ -1,0 +1,40 @@
+// Runs in the browser for browser.py. It reports where each bar and text lands on a page, and how
+// the pixels there came out. It looks at no class name.
+async function probe(source) {
+  const image = new Image();
+  image.src = "data:image/svg+xml," + encodeURIComponent(source);
+  await new Promise((onload, onerror) => Object.assign(image, { onload, onerror }));
+  const canvas = new OffscreenCanvas(image.width, image.height).getContext("2d");
+  canvas.drawImage(image, 0, 0);
+
+  // A pixel that's off the page comes back transparent.
+  const pixels = (x, y, width, height) => {
+    const bytes = canvas.getImageData(x, y, width, height).data;
+    return Array.from({ length: bytes.length / 4 }, (_, i) => [...bytes.slice(i * 4, i * 4 + 4)]);
+  };
+
+  const measure = element => {
+    const { left, top, right, bottom, width, height } = element.getBoundingClientRect();
+    const [x, y] = [left + width / 2, top + height / 2];
+    const sum = color => color[0] + color[1] + color[2];
+    const colors = pixels(left, top, width, height).sort((a, b) => sum(a) - sum(b));
+    return {
+      words: element.textContent, x, y, left, top, right, bottom,
+      center: pixels(x, y, 1, 1)[0], darkest: colors[0], brightest: colors.at(-1),
+    };
+  };
+
+  const svg = new DOMParser().parseFromString(source, "image/svg+xml").documentElement;
+  document.body.replaceChildren(svg);
+  return {
+    paper: pixels(4, image.height - 4, 1, 1)[0],
+    bars: [...svg.querySelectorAll("polygon")].map(measure),
+    texts: [...svg.querySelectorAll("text")].map(measure),
+  };
+}
+
+async function report(sources) {
+  const pages = [];
+  for (const source of sources) pages.push(await probe(source));
+  document.body.textContent = JSON.stringify(pages);
+}
