@@ -85,7 +85,20 @@ test "the reasoning counts every rollover" {
 
 test "the reasoning is word for word what a reader works out from the pictures" {
   set_time_limit(120s)
-  key = draw(maker.make(each(0, 3, 7), each(Level.all)), "")
+  check_reasoning(draw(maker.make(each(0, 3, 7), each(Level.all)), ""))
+}
+
+// Nine puzzles in ten leave just two.
+test "the reasoning is right with three or four minutes to try" {
+  set_time_limit(120s)
+  (seed, level, count) = each((8, Level.hard, 3), (120, Level.medium, 4))
+  key = draw(maker.make(u64(seed), level), "")
+
+  expect reader.read_trials(key).size == count
+  check_reasoning(key)
+}
+
+fn check_reasoning(key: Str) {
   rows = read_rows(key)
   answers = solve(rows, all_spots())
   minute_spots = all_spots().filter(spot => spot.digit >= 2)
