@@ -163,6 +163,5 @@ fn is_spare(glimpses: [Glimpse], at: Size) -> Bool {
 
   var others = copy glimpses
   _ = others.remove(at)
-  prove others == glimpses[..at] + glimpses[at + 1..]
   fitting_starts(others).size == 1
 }

@@ -9,10 +9,8 @@ proof fn leaves_a_rival(start: Time, glimpses: [Glimpse], at: Size) {
 
   prove explains(start, ~evidence.working_bars(glimpses), others)
   spec starts = fitting_starts(others)
-  prove starts.has(start)
   if starts.size != 1 {
     spec other = if starts[0] == start { starts[1] } else { starts[0] }
     prove starts.has(other) and other != start
-    prove explains(other, ~evidence.working_bars(others), others)
   }
 }

@@ -23,8 +23,6 @@ proof fn dead_bars_seem_dead(bar: Bar, start: Time, glimpses: [Glimpse]) {
   prove every glimpse in glimpses {
     bar.is_in(glimpse.missing(start))
       == (bar.is_in(face(later(start, glimpse.elapsed))) and not bar.is_in(glimpse.glowing))
-  } by {
-    clock.is_one_bit(bar, face(later(start, glimpse.elapsed)), glimpse.glowing)
   }
 }
 
@@ -38,7 +36,7 @@ proof fn mixed_up_bars_differ(decoy: Time, start: Time, glimpses: [Glimpse]) {
       and bar.is_in(dead_bars(start, glimpses)) == seems_dead(bar, start, glimpses)
   } by {
     dead_bars_seem_dead(bar, decoy, glimpses)
-    dead_bars_seem_dead(bar, start, glimpses)
+    dead_bars_seem_dead(bar, start, glimpses)  // The same goes for the true start.
   }
 }
 
@@ -54,6 +52,7 @@ proof fn true_minute_is_no_decoy(start: Time, glimpses: [Glimpse]) {
       bar.is_in(face(later(start % 60, glimpse.elapsed)))
         == bar.is_in(face(later(start, glimpse.elapsed)))
     } by {
+      // The two times differ only in their hour, which the minute digits don't show.
       clock.halves_are_separate(later(start % 60, glimpse.elapsed), later(start, glimpse.elapsed))
       clock.is_one_bit(bar, face(later(start % 60, glimpse.elapsed)), minute_bars)
       clock.is_one_bit(bar, face(later(start, glimpse.elapsed)), minute_bars)
