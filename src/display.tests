@@ -11,3 +11,10 @@ test "a working sign shows each time in the reader's own digits" {
     }
   }
 }
+
+// The key gives its answer through `format`, which has no claim.
+test "each time is written as the reader would write it" {
+  for time in 0..clock.minutes_per_day {
+    expect clock.format(time) == Reading { hour: time / 60, minute: time % 60 }.text()
+  }
+}
