@@ -25,19 +25,44 @@ the page, and `--key` needs the same two. A wrong option exits with 2, and a fai
 
 ## How far to trust it
 
-**Proved,** of the puzzle that's handed to the drawing code:
+**Proved,** of every puzzle that's handed to the drawing code:
 - The same bars are dead in every picture, and every other bar shows the true time.
 - The time moves on by exactly the stated waits, as a clock ticks, including past midnight.
-- No other starting time fits, whichever bars are supposed to be dead. The search checks this for
-  each puzzle, and the check is proved to miss no rival.
-- The key calls a bar dead, or working, only if every explanation of the pictures agrees. It says
-  "can't tell" only if the pictures would be the same either way.
-- The bars that the key fills in for a restored reading are just those of the true time.
+- There are as many pictures as the level says, and each wait is from 3 minutes to its longest.
 
-**Checked for each puzzle as it's made,** by code that's only tested: that it needs the rollover,
-that it needs every picture, and that a hard one hides its hour.
+**Checked for each puzzle as it's made, by checks that are proved** to let no bad one through:
+- No other starting time fits, whichever bars are supposed to be dead.
+- It needs the rollover. The minutes roll over, and the minute digits alone also fit a wrong minute,
+  at which a dead bar and an unlit one get mixed up. Every such minute carries into the hour
+  differently from the true one.
+- Without any one picture, a wrong starting time fits.
+- No digit is wholly dark, no two pictures are alike, and there are two to four minutes to try.
+- At hard, the hour digits alone fit a wrong hour.
 
-**Only tested:** which bars each time lights (for all 1,440 times), the SVG itself, the key's
-written reasoning, the command line, and that the search ends, which usually takes under a tenth of
-a second. The tests read the SVG back by where each bar is drawn, solve it with a separate slow
-solver, and compare that with the key.
+**Proved,** of what the key is given to draw:
+- It calls a bar dead, or working, only if every explanation of the pictures agrees. It says "can't
+  tell" only if the pictures would be the same either way.
+- A restored reading fills in just the bars of the true time. Those that glow in that picture are
+  marked working, and the rest dead.
+- The reasoning tries each minute that the minute digits allow, once, and no other. Each step, such
+  as "(H+2):15", is that minute moved on by the time that has passed. "No hour fits." and "Only
+  H = 05 fits." are true whichever bars are supposed to be dead.
+
+**Where the proofs stop.** They take on trust which bars each time lights. They end at the look
+that's chosen for each bar and the words of each step, and say nothing of how those are put on the
+page. Nor do they show that the search ever ends.
+
+**Only tested:**
+- Which bars each time lights, and how it's written, for all 1,440 times.
+- The pages. The tests read the SVG back by where each bar is drawn, solve it with a separate slow
+  solver, and compare that with the key, its reasoning and its legend. They also check that the
+  stylesheet's colors can be told apart.
+- What a reader sees. test/browser.py has Chromium draw three puzzles and their keys, solves each
+  from the pixels, and reads its key by the legend. It's skipped where there's no Chromium.
+- That the sheet gives nothing away: two sheets differ only in their captions, their waits and which
+  bars glow.
+- That a seed still makes the puzzle that was printed, in its waits and every bar, for 20 seeds at
+  each level. The compiler checks that the search and the drawing use no clock, file or outside
+  randomness.
+- How many bars are dead in each digit, the command line, and that the search ends, which usually
+  takes under a fifth of a second.
