@@ -10,7 +10,27 @@ DIGITS = "abcdef bc abdeg abcdg bcfg acdfg acdefg abc abcdefg abcdfg".split()
 SPOTS = list(itertools.product(range(4), "abcdefg"))
 
 
-def render(browser, sources):
+def only_dejavu():
+    """The environment of a machine that has none of the fonts that the pages ask for. It falls back
+    on DejaVu, which is among the widest that anyone does. Returns None if that isn't installed."""
+    listing = ["fc-list", "--format", "%{file}\n", "DejaVu Sans"]
+    files = shutil.which("fc-list") and subprocess.check_output(listing, text=True).splitlines()
+    if not files:
+        return None
+
+    config = pathlib.Path("fonts.conf").resolve()
+    config.write_text(f"""<fontconfig>
+      <dir>{pathlib.Path(files[0]).parent}</dir><cachedir>{config.parent}/font-cache</cachedir>
+      <selectfont>
+        <rejectfont><glob>*</glob></rejectfont><acceptfont><glob>*/DejaVu*</glob></acceptfont>
+      </selectfont>
+      <alias><family>sans-serif</family><prefer><family>DejaVu Sans</family></prefer></alias>
+      <alias><family>serif</family><prefer><family>DejaVu Serif</family></prefer></alias>
+    </fontconfig>""")
+    return {**os.environ, "FONTCONFIG_FILE": str(config)}
+
+
+def render(browser, sources, env=None):
     probe = pathlib.Path(__file__).with_name("probe.js").read_text()
     page = pathlib.Path("pages.html").resolve()
     script = f"{probe}report({json.dumps(sources)})"
@@ -19,7 +39,7 @@ def render(browser, sources):
     flags = "--headless --no-sandbox --disable-gpu --disable-background-networking".split()
     flags += [f"--user-data-dir={page.parent}/profile", "--virtual-time-budget=60000", "--dump-dom"]
     dom = subprocess.check_output([browser, *flags, page.as_uri()], stderr=subprocess.DEVNULL,
-                                  timeout=120)
+                                  env=env, timeout=120)
     report = re.search(r"<body[^>]*>(\[.*\])</body>", dom.decode(), re.S)
     assert report, "the browser couldn't draw the pages"
     return json.loads(html.unescape(report[1]), object_hook=lambda item: SimpleNamespace(**item))
@@ -155,12 +175,22 @@ def main():
 
     commands = [[os.environ["PROGRAM"], "--seed", str(seed), "--level", level, *key]
                 for seed, level in PUZZLES for key in ([], ["--key"])]
-    pages = render(browser, [subprocess.check_output(command).decode() for command in commands])
+    sources = [subprocess.check_output(command).decode() for command in commands]
+    pages = render(browser, sources)
     for (seed, level), sheet, key in zip(PUZZLES, pages[::2], pages[1::2], strict=True):
         print(f"reading seed {seed}, {level}", file=sys.stderr)
         check_texts(sheet)
         check_texts(key)
         check_key(key, *solve(sheet))
+
+    if not (env := only_dejavu()):
+        pathlib.Path(os.environ["SKIP_FILE"]).write_text("DejaVu isn't installed")
+        return
+
+    sheet, key = render(browser, sources[:2], env)
+    lines = texts(sheet, "A restless guest") + texts(key, "A bar that glows")
+    cut_off = [line.words for line in lines if line.right > 800]
+    assert len(lines) == 2 and not cut_off, f"these run off the page: {cut_off}"
 
 
 main()
