@@ -1,11 +1,12 @@
 #!/usr/bin/env python3
 """Has Chromium draw some puzzles and their keys, and reads them as a person would: by where things
-land and what color the pixels are. It solves each sheet, and reads its key by the key's legend."""
+land and what color the pixels are. It solves each sheet, and reads its key by the key's legend.
+It does that in the fonts that the pages ask for, and again in wide ones that stand in for them."""
 import html, itertools, json, os, pathlib, re, shutil, subprocess, sys
 from types import SimpleNamespace
 
-# These pass midnight, have four minutes to try, and roll over four times.
-PUZZLES = [(0, "easy"), (120, "medium"), (11, "hard")]
+# These pass midnight, have four minutes to try, roll over four times, and have the longest caption.
+PUZZLES = [(0, "easy"), (120, "medium"), (11, "hard"), (2 ** 64 - 1, "medium")]
 DIGITS = "abcdef bc abdeg abcdg bcfg acdfg acdefg abc abcdefg abcdfg".split()
 SPOTS = list(itertools.product(range(4), "abcdefg"))
 
@@ -30,7 +31,7 @@ def only_dejavu():
     return {**os.environ, "FONTCONFIG_FILE": str(config)}
 
 
-def render(browser, sources, env=None):
+def render(browser, sources, env):
     probe = pathlib.Path(__file__).with_name("probe.js").read_text()
     page = pathlib.Path("pages.html").resolve()
     script = f"{probe}report({json.dumps(sources)})"
@@ -98,12 +99,23 @@ def lit(time):
     return {(place, letter) for place, letter in SPOTS if letter in DIGITS[int(shown[place])]}
 
 
+def apart(a, b):
+    return a.right <= b.left or b.right <= a.left or a.bottom <= b.top or b.bottom <= a.top
+
+
+def inside(a, b):
+    return b.left <= a.left and a.right <= b.right and b.top <= a.top and a.bottom <= b.bottom
+
+
 def check_texts(page):
+    cut_off = [text.words for text in page.texts if not inside(text, page.edges)]
+    assert not cut_off, f"these run off the page: {cut_off}"
     for text in page.texts:
         assert contrast(text.darkest, text.brightest) > 3, f"can't read {text.words!r}"
+        for shape in page.bars + page.boxes:
+            assert apart(text, shape) or inside(text, shape), f"{text.words!r} runs into a drawing"
     for a, b in itertools.combinations(page.texts, 2):
-        apart = a.right <= b.left or b.right <= a.left or a.bottom <= b.top or b.bottom <= a.top
-        assert apart, f"{a.words!r} runs into {b.words!r}"
+        assert apart(a, b), f"{a.words!r} runs into {b.words!r}"
 
 
 def solve(sheet):
@@ -167,30 +179,33 @@ def check_key(key, start, sheet_rows, working):
         assert abs(outcome.y - steps.y) < 2, "an outcome isn't beside its steps"
 
 
-def main():
-    browser = shutil.which("chromium") or shutil.which("chromium-browser")
-    if not browser:
-        pathlib.Path(os.environ["SKIP_FILE"]).write_text("Chromium isn't installed")
-        return
-
-    commands = [[os.environ["PROGRAM"], "--seed", str(seed), "--level", level, *key]
-                for seed, level in PUZZLES for key in ([], ["--key"])]
-    sources = [subprocess.check_output(command).decode() for command in commands]
-    pages = render(browser, sources)
+def read_pages(pages, fonts):
     for (seed, level), sheet, key in zip(PUZZLES, pages[::2], pages[1::2], strict=True):
-        print(f"reading seed {seed}, {level}", file=sys.stderr)
+        print(f"reading seed {seed}, {level}, in {fonts}", file=sys.stderr)
         check_texts(sheet)
         check_texts(key)
         check_key(key, *solve(sheet))
 
-    if not (env := only_dejavu()):
-        pathlib.Path(os.environ["SKIP_FILE"]).write_text("DejaVu isn't installed")
-        return
 
-    sheet, key = render(browser, sources[:2], env)
-    lines = texts(sheet, "A restless guest") + texts(key, "A bar that glows")
-    cut_off = [line.words for line in lines if line.right > 800]
-    assert len(lines) == 2 and not cut_off, f"these run off the page: {cut_off}"
+def skip(reason):
+    pathlib.Path(os.environ["SKIP_FILE"]).write_text(reason)
+    sys.exit()
+
+
+def main():
+    browser = shutil.which("chromium") or shutil.which("chromium-browser")
+    if not browser:
+        skip("Chromium isn't installed")
+
+    commands = [[os.environ["PROGRAM"], "--seed", str(seed), "--level", level, *key]
+                for seed, level in PUZZLES for key in ([], ["--key"])]
+    sources = [subprocess.check_output(command).decode() for command in commands]
+    read_pages(render(browser, sources, os.environ), "this machine's fonts")
+
+    wide_fonts = only_dejavu()
+    if not wide_fonts:
+        skip("DejaVu isn't installed, so the pages were only read in this machine's fonts")
+    read_pages(render(browser, sources, wide_fonts), "DejaVu")
 
 
 main()

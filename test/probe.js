@@ -28,6 +28,8 @@ async function probe(source) {
   document.body.replaceChildren(svg);
   return {
     paper: pixels(4, image.height - 4, 1, 1)[0],
+    edges: svg.getBoundingClientRect(),
+    boxes: [...svg.querySelectorAll("rect")].map(box => box.getBoundingClientRect()),
     bars: [...svg.querySelectorAll("polygon")].map(measure),
     texts: [...svg.querySelectorAll("text")].map(measure),
   };
