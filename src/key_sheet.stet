@@ -24,9 +24,10 @@ pub fn draw(puzzle: Puzzle, caption: Str) -> Text uses nothing {
   top = trials_top + trials.size * line_height + 28
   bottom = top + page.timeline_height(puzzle)
   page.document(caption, bottom + 170, """
-    <text class="answer" x="36" y="188">The first look was at {clock.format(puzzle.start)}.</text>
-    <text x="36" y="217">A bar that glows in any picture works, so wherever it’s dark it is simply unlit. By that test, the minute digits</text>
-    <text x="36" y="238">allow {trials.size} starts. Call the starting hour H, see where each one rolls over, and try that against the hour digits:</text>
+    <text class="answer" x="36" y="181">The first look was at {clock.format(puzzle.start)}.</text>
+    <text x="36" y="205">A bar that glows in any picture works, so wherever it’s dark it is simply unlit.</text>
+    <text x="36" y="224">By that test, the minute digits allow {trials.size} starts. Call the starting hour H, see where each one</text>
+    <text x="36" y="243">rolls over, and try that against the hour digits:</text>
     {lines}
     {page.timeline(puzzle, top, "THE READING, RESTORED", at => restored_reading(puzzle, at))}
     <g class="findings" transform="translate(0 {bottom})">{findings(puzzle)}</g>

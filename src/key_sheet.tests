@@ -104,7 +104,7 @@ fn check_reasoning(key: Str) {
   minute_spots = all_spots().filter(spot => spot.digit >= 2)
   minutes = solve(rows, minute_spots).filter(start => start.hour == 0)
 
-  expect key.contains(">allow {minutes.size} starts.")
+  expect key.contains("the minute digits allow {minutes.size} starts.")
   expect reader.read_trials(key) == minutes.map(start => expected_trial(start, rows, answers))
 }
 

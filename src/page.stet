@@ -1,4 +1,5 @@
 // What the puzzle sheet and the key have in common. A page is 800 wide, with margins of 36.
+// SVG doesn't wrap text, and a reader may only have a wide font, so keep lines to about 90 letters.
 import markup
 import ./display
 import ./puzzle { Puzzle }

@@ -8,9 +8,10 @@ import ./puzzle { Puzzle }
 const timeline_top = 336
 
 const story: Html = """
-  <text x="36" y="182">A restless guest keeps looking out at the motel’s clock, which runs from 00:00 to 23:59. It keeps perfect time,</text>
-  <text x="36" y="203">but some bars have burned out. The same bars are dead in every picture, and a dead bar looks just like an</text>
-  <text x="36" y="224">unlit one. Each wait counts from the picture before. Only one starting time fits: mind when the hour rolls over!</text>
+  <text x="36" y="176">A restless guest keeps looking out at the motel’s clock, which runs from 00:00 to 23:59.</text>
+  <text x="36" y="195">It keeps perfect time, but some bars have burned out. The same bars are dead in every</text>
+  <text x="36" y="214">picture, and a dead bar looks just like an unlit one. Each wait counts from the picture before.</text>
+  <text x="36" y="233">Only one starting time fits: mind when the hour rolls over!</text>
   """
 
 pub fn draw(puzzle: Puzzle, caption: Str) -> Text uses nothing {
