@@ -15,7 +15,8 @@ or impossible to tell.
     out/motel-clock > surprise.svg
 
 Without `--seed` it makes a random puzzle, and without `--level` a medium one. Both are printed on
-the page, and `--key` needs the same two. A wrong option exits with 2, and a failed save with 1.
+the page, and `--key` needs the same two: without `--level`, it draws the key to that seed's medium
+puzzle. A wrong option exits with 2, and a failed save with 1.
 
 | Level | Pictures | Longest wait | Dead bars in each digit | Can't be read by themselves |
 |-|-|-|-|-|
@@ -48,21 +49,24 @@ the page, and `--key` needs the same two. A wrong option exits with 2, and a fai
   as "(H+2):15", is that minute moved on by the time that has passed. "No hour fits." and "Only
   H = 05 fits." are true whichever bars are supposed to be dead.
 
-**Where the proofs stop.** They take on trust which bars each time lights. They end at the look
-that's chosen for each bar and the words of each step, and say nothing of how those are put on the
-page. Nor do they show that the search ever ends.
+**Where the proofs stop.** They take on trust which bars each time lights, and that the program's
+table of levels is the one above. They end at the look that's chosen for each bar and the words of
+each step, and say nothing of how those are put on the page. Nor do they show that the search ever
+ends.
 
 **Only tested:**
 - Which bars each time lights, and how it's written, for all 1,440 times.
 - The pages. The tests read the SVG back by where each bar is drawn, solve it with a separate slow
   solver, and compare that with the key, its reasoning and its legend. They also check that the
   stylesheet's colors can be told apart.
-- What a reader sees. test/browser.py has Chromium draw three puzzles and their keys, solves each
-  from the pixels, and reads its key by the legend. It's skipped where there's no Chromium.
+- What a reader sees. test/browser.py has Chromium draw four puzzles and their keys, solves each
+  from the pixels, reads its key by the legend, and checks that no text is cut off. It does that
+  again in DejaVu, a wide font that stands in for missing ones. It needs Chromium, and DejaVu for
+  the second half, and is skipped without them.
 - That the sheet gives nothing away: two sheets differ only in their captions, their waits and which
   bars glow.
 - That a seed still makes the puzzle that was printed, in its waits and every bar, for 20 seeds at
   each level. The compiler checks that the search and the drawing use no clock, file or outside
   randomness.
-- How many bars are dead in each digit, the command line, and that the search ends, which usually
-  takes under a fifth of a second.
+- The table of levels, how many bars are dead in each digit, the command line, and that the search
+  ends, which usually takes under a fifth of a second.
