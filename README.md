@@ -59,7 +59,7 @@ ends.
 - The pages. The tests read the SVG back by where each bar is drawn, solve it with a separate slow
   solver, and compare that with the key, its reasoning and its legend. They also check that the
   stylesheet's colors can be told apart.
-- What a reader sees. test/browser.py has Chromium draw four puzzles and their keys, solves each
+- What a reader sees. test/browser.py has Chromium draw five puzzles and their keys, solves each
   from the pixels, reads its key by the legend, and checks that no text is cut off. It does that
   again in DejaVu, a wide font that stands in for missing ones. It needs Chromium, and DejaVu for
   the second half, and is skipped without them.

@@ -5,8 +5,9 @@ It does that in the fonts that the pages ask for, and again in wide ones that st
 import html, itertools, json, os, pathlib, re, shutil, subprocess, sys
 from types import SimpleNamespace
 
-# These pass midnight, have four minutes to try, roll over four times, and have the longest caption.
-PUZZLES = [(0, "easy"), (120, "medium"), (11, "hard"), (2 ** 64 - 1, "medium")]
+# These pass midnight, have four minutes to try, roll over four times, have the longest caption, and
+# have a wait of three digits.
+PUZZLES = [(0, "easy"), (120, "medium"), (11, "hard"), (2 ** 64 - 1, "medium"), (1, "hard")]
 DIGITS = "abcdef bc abdeg abcdg bcfg acdfg acdefg abc abcdefg abcdfg".split()
 SPOTS = list(itertools.product(range(4), "abcdefg"))
 
