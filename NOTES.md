@@ -1,17 +1,5 @@
 # Notes
 
-## Open questions about the spec
-- **What does "must use the rollover of minutes and hours" demand?** It's taken to mean that the
-  minute digits can't be read by themselves, and that only the carry from 59 minutes into the next
-  hour settles them (rule 5). It isn't taken to mean that every puzzle passes midnight, since a
-  reader who knew that would nearly know the hour. From 7% (easy) to 18% (hard) do pass it.
-- **Must the rollover be needed even by a reader who knows the levels?** It's taken that a reader
-  has only the sheet, which doesn't say how many bars are dead. One who knows README.md's limits
-  can rule out every wrong minute by counting dead bars, in 58% of easy puzzles and 25% of the
-  others. Refusing those would give many seeds a new puzzle, against rule 7.
-- **Is it a 12-hour or a 24-hour clock?** It's taken to run from 00:00 to 23:59, with a leading
-  zero. Without AM and PM, a 12-hour clock would always leave two starting times.
-
 ## Rules that must always hold
 1. The same bars are dead in every picture, and every other bar shows the true time.
 2. From one picture to the next, the time moves on by exactly the stated minutes, even past midnight.
@@ -21,8 +9,16 @@
    digits alone also fit a wrong time, at which I'd mix up dead bars and unlit ones.
 6. The puzzle sheet gives nothing away: a dead bar looks just like an unlit one.
 7. A puzzle's seed and level always give me the same puzzle, and the key that belongs to it.
+8. No two puzzles in a booklet have the same answer, and no two half-hour puzzles are neighbours.
+9. Key number k belongs to puzzle number k, and both match the single pages of that seed and level.
+10. Every hint is true, and the hints are the only part of any answer in a puzzle booklet, even
+    unseen in its source.
 
 ## Other rules that a user would notice
+- The clock is a 24-hour one, from 00:00 to 23:59, with a leading zero.
+- The rollover is the carry from 59 minutes into the next hour. A puzzle needn't pass midnight.
+- The reader has only the printed pages, not the levels' limits. One who knew those could sometimes
+  rule out a wrong minute by counting dead bars.
 - Every picture is needed: without any one of them, more than one starting time fits.
 - No digit is ever wholly dark, and no two pictures look the same.
 - The minute digits alone leave two to four starting minutes to try.
@@ -31,3 +27,15 @@
 - Any wait is at least 3 minutes.
 - No puzzle both starts and ends between 10:00 and 19:59. A leading 1 could always be a 0 with dead
   bars, so two starting times would fit.
+- A booklet's first puzzle has the booklet's seed. Each later place tries the seeds after the last
+  one taken, in order and at its own level, and takes the first that keeps rule 8. After the largest
+  seed comes 0.
+- A half-hour puzzle is one whose minute digits also allow the starting minute 30 away from the true
+  one.
+- When a booklet climbs through the levels, one puzzle left over goes to easy, and a second to
+  medium.
+- Every page of a booklet gives the booklet's seed, count and any level asked for.
+- Each page of a booklet takes exactly one sheet of A4 or Letter, in black and grey on white. Glowing
+  bars are solid black, and dark ones are faint outlines. A key's four kinds of bar differ by pattern
+  or outline.
+- A booklet that's refused, or can't be saved, prints no list and leaves no half-written file.
