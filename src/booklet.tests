@@ -1,0 +1,58 @@
+import ./puzzle_sheet
+import ./reader { Reading, all_spots, read_rows, solve }
+
+fn places(plan: Plan) -> List<Text> { choose(plan).map(entry => "{entry.level.name} {entry.seed}") }
+
+// These pin booklets that people may have printed, since their keys are made from the plan.
+test "a plan always gives the same puzzles" {
+  set_time_limit(120s)
+  expect places(Plan { count: 5, seed: 7, level: none })
+    == ["easy 7", "easy 10", "medium 11", "medium 19", "hard 20"]
+  expect places(Plan { count: 3, seed: 171, level: none }) == ["easy 171", "medium 173", "hard 175"]
+  expect places(Plan { count: 2, seed: 178, level: :hard }) == ["hard 178", "hard 179"]
+}
+
+test "after the largest seed comes 0" {
+  expect places(Plan { count: 3, seed: u64.max_value(), level: :easy })
+    == ["easy 18446744073709551615", "easy 3", "easy 4"]
+}
+
+test "the levels climb in equal shares, and what's left over goes to easy and then medium" {
+  plan = Plan { count: each(1..=24), seed: 0, level: none }
+  dealt = List.filled_by(plan.count, at => Level.all[at % 3]).sorted_by(level => Int(level))
+  expect List.filled_by(plan.count, at => plan.level_at(at)) == dealt
+}
+
+test "a level that's asked for is used throughout" {
+  level = each(Level.all)
+  for at in 0..24 {
+    expect Plan { count: 24, seed: 0, level }.level_at(at) == level
+  }
+}
+
+// The answer that a reader finds from a seed's single page, and whether it's a half-hour puzzle.
+fn read_single_page(seed: u64, level: Level) -> (Reading, Bool) {
+  rows = read_rows(puzzle_sheet.draw(maker.make(seed, level), ""))
+  [start] = solve(rows, all_spots()) else panic("there should be just one answer")
+  decoys = solve(rows, all_spots().filter(spot => spot.digit >= 2))
+  (start, decoys.any(decoy => (decoy.minute - start.minute).abs() == 30))
+}
+
+test "the choice is the one that a setter would make by hand from the single pages" {
+  set_time_limit(120s)
+  plan = each(Plan { count: 3, seed: 171, level: none }, Plan { count: 8, seed: 0, level: :easy })
+  var expected = List<Text>(), answers = List<Reading>(), was_half_hour = false, seed = plan.seed
+  while expected.size < plan.count {
+    level = plan.level else Level.all[expected.size]
+    (answer, is_half) = read_single_page(seed, level)
+    if not answers.has(answer) and not (was_half_hour and is_half) {
+      expected.push("{level.name} {seed}")
+      answers.push(answer)
+      was_half_hour = is_half
+    }
+
+    seed += 1
+  }
+
+  expect places(plan) == expected
+}
