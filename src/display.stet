@@ -2,7 +2,7 @@
 import markup
 import ./clock { Bar, Bars, Place, Segment }
 
-// How a bar is drawn. Each is a class in style.html.
+// How a bar is drawn. Each is a class in style.html and in booklet_style.html.
 pub type Look = glowing | dark | blank | inked | unlit | dead | unknown
 
 // A bar runs from its first tip to the right, or else downward.

@@ -17,13 +17,17 @@ table look_of(verdict: Verdict) -> Look {
 }
 
 pub fn draw(puzzle: Puzzle, caption: Str) -> Text uses nothing {
+  page.document(caption, content(puzzle))
+}
+
+pub fn content(puzzle: Puzzle) -> page.Content uses nothing {
   trials = reasoning.trials(puzzle)
   var lines = List<Html>()
   for at, trial in trials { lines.push(trial_line(trial, trials_top + at * line_height)) }
 
   top = trials_top + trials.size * line_height + 28
   bottom = top + page.timeline_height(puzzle)
-  page.document(caption, bottom + 170, """
+  body: Html = """
     <text class="answer" x="36" y="181">The first look was at {clock.format(puzzle.start)}.</text>
     <text x="36" y="205">A bar that glows in any picture works, so wherever it’s dark it is simply unlit.</text>
     <text x="36" y="224">By that test, the minute digits allow {trials.size} starts. Call the starting hour H, see where each one</text>
@@ -31,7 +35,8 @@ pub fn draw(puzzle: Puzzle, caption: Str) -> Text uses nothing {
     {lines}
     {page.timeline(puzzle, top, "THE READING, RESTORED", at => restored_reading(puzzle, at))}
     <g class="findings" transform="translate(0 {bottom})">{findings(puzzle)}</g>
-    """)
+    """
+  page.Content { height: bottom + 170, body }
 }
 
 fn trial_line(trial: Trial, y: Int) -> Html {

@@ -9,8 +9,12 @@ const banner: Html = embed "banner.html"
 
 const row_height = 132
 
-// Wraps a page's body in an SVG document. The body is drawn from 160 down.
-pub fn document(caption: Str, height: Int, body: Html) -> Text {
+// What a page says below its banner. The body is drawn from 160 down to `height`.
+pub data Content { height: Int, body: Html }
+
+// Makes a single page, as an SVG document.
+pub fn document(caption: Str, content: Content) -> Text {
+  Content { height, body } = content
   page: Html = """
     <svg xmlns="http://www.w3.org/2000/svg" width="800" height="{height}" viewBox="0 0 800 {height}">
     <title>The Failing Motel Clock: {caption}</title>

@@ -15,14 +15,19 @@ const story: Html = """
   """
 
 pub fn draw(puzzle: Puzzle, caption: Str) -> Text uses nothing {
+  page.document(caption, content(puzzle))
+}
+
+pub fn content(puzzle: Puzzle) -> page.Content uses nothing {
   pictures = page.timeline(puzzle, timeline_top, "PENCIL IN THE TRUE TIME", _ => blank_face(18))
   bottom = timeline_top + page.timeline_height(puzzle)
-  page.document(caption, bottom + 170, """
+  body: Html = """
     {story}
     {digit_chart()}
     {pictures}
     <g transform="translate(0 {bottom})">{questions()}</g>
-    """)
+    """
+  page.Content { height: bottom + 170, body }
 }
 
 fn blank_face(y: Int) -> Html { display.draw_face(520, y, :blank, _ => :blank) }

@@ -135,3 +135,13 @@ pub fn must_be_dead(start: Reading, rows: [Row], spots: [Spot]) -> List<Spot> {
   times = readings(start, rows)
   spots.filter(spot => not could_be_working(spot, times, rows))
 }
+
+// The source of each page of a booklet.
+pub fn read_pages(booklet: Str) -> List<Text> {
+  booklet.split_text("<section>").list()[1..].map(rest => "{rest.cut_text("</section>").0}")
+}
+
+// The words of each text on a page, in the order of the source.
+pub fn read_texts(page: Str) -> List<Text> {
+  page.split_text("<text ").list()[1..].map(rest => between(rest, ">", "<"))
+}

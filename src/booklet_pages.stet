@@ -1,0 +1,87 @@
+// A booklet as one HTML file to print. Each page is an SVG with a single page's content, painted in
+// black and grey by another stylesheet.
+import markup
+import ./booklet { Entry, Plan }
+import ./key_sheet
+import ./page { Content }
+import ./puzzle_sheet
+
+const style: Html = embed "booklet_style.html"
+const banner: Html = embed "booklet_banner.html"
+
+// The fill of a dead bar. It isn't hidden by `display: none`, which would switch the pattern off.
+const stripes: Html = """
+  <svg width="0" height="0" style="position: absolute" aria-hidden="true">
+  <pattern id="stripes" width="4" height="4" patternUnits="userSpaceOnUse" patternTransform="rotate(45)">
+  <path fill="#000" d="M0 0h1.4v4h-1.4z"/>
+  </pattern>
+  </svg>
+
+  """
+
+// Every page is the same size, with room above its footer for the longest key.
+const footer_top = 1086
+
+pub fn puzzles(plan: Plan, entries: [Entry]) -> Text uses nothing {
+  var pages = List<Html>()
+  for at, entry in entries {
+    pages.push(draw_page(plan, caption("Puzzle", at, entry), puzzle_sheet.content(entry.puzzle)))
+  }
+
+  document("Puzzles", plan, Html.join(pages))
+}
+
+pub fn keys(plan: Plan, entries: [Entry]) -> Text uses nothing {
+  var pages: List<Html> = [stripes]
+  for at, entry in entries {
+    pages.push(draw_page(plan, caption("Key", at, entry), key_sheet.content(entry.puzzle)))
+  }
+
+  document("Keys", plan, Html.join(pages))
+}
+
+fn caption(kind: Str, at: Size, entry: Entry) -> Text {
+  "{kind} {at + 1} · seed {entry.seed} · {entry.level.name}"
+}
+
+fn name(plan: Plan) -> Text {
+  level = if plan.level is some(asked) { " · {asked.name}" } else { "" }
+  "Booklet of {plan.count} · seed {plan.seed}{level}"
+}
+
+fn options_for_keys(plan: Plan) -> Text {
+  level = if plan.level is some(asked) { " --level {asked.name}" } else { "" }
+  "--booklet {plan.count} --seed {plan.seed}{level} --key --out keys.html"
+}
+
+fn draw_page(plan: Plan, heading: Str, content: Content) -> Html {
+  require content.height <= footer_top
+
+  """
+    <section><svg viewBox="0 0 800 {footer_top + 54}">
+    {banner}<text class="title" x="36" y="70">The Failing Motel Clock</text>
+    <text x="36" y="98">{heading}</text>
+    {content.body}
+    <line class="rule" x1="36" y1="{footer_top}" x2="764" y2="{footer_top}"/>
+    <text class="footer" x="36" y="{footer_top + 22}">{name(plan)}</text>
+    <text class="footer" x="36" y="{footer_top + 42}">Its keys: {options_for_keys(plan)}</text>
+    </svg></section>
+
+    """
+}
+
+fn document(kind: Str, plan: Plan, pages: Html) -> Text {
+  file: Html = """
+    <!doctype html>
+    <html lang="en">
+    <head>
+    <meta charset="utf-8">
+    <title>The Failing Motel Clock: {kind} · {name(plan)}</title>
+    {style}</head>
+    <body>
+    {pages}</body>
+    </html>
+
+    """
+  file.into_text()
+}

@@ -1,0 +1,65 @@
+import ./maker { Level }
+import ./reader { between, read_pages, read_rows, read_texts }
+
+const climbing = Plan { count: 3, seed: 171, level: none }
+
+// All that a single page draws after its caption.
+fn below_caption(single: Str) -> Text { between(single, ">CAPTION</text>", "</svg>") }
+
+test "puzzle k and key k hold all of the single pages of their seed and level" {
+  set_time_limit(120s)
+  entries = booklet.choose(climbing)
+  sheets = read_pages(puzzles(climbing, entries))
+  key_pages = read_pages(keys(climbing, entries))
+  expect sheets.size == 3 and key_pages.size == 3
+
+  for at, (seed, level) in [(171, Level.easy), (173, Level.medium), (175, Level.hard)] {
+    puzzle = maker.make(u64(seed), level)
+    label = "{at + 1} · seed {seed} · {level.name}</text>"
+    expect sheets[at].contains(
+      ">Puzzle {label}{below_caption(puzzle_sheet.draw(puzzle, "CAPTION"))}"
+    )
+    expect key_pages[at].contains(">Key {label}{below_caption(key_sheet.draw(puzzle, "CAPTION"))}")
+  }
+}
+
+test "every page leads to the booklet's keys" {
+  set_time_limit(120s)
+  (plan, title, options) = each(
+    (climbing, "Booklet of 3 · seed 171", "--booklet 3 --seed 171"),
+    (
+      Plan { count: 2, seed: 178, level: :hard },
+      "Booklet of 2 · seed 178 · hard",
+      "--booklet 2 --seed 178 --level hard",
+    ),
+  )
+
+  entries = booklet.choose(plan)
+  for source in read_pages(puzzles(plan, entries)) + read_pages(keys(plan, entries)) {
+    expect read_texts(source).last_items(2) == [title, "Its keys: {options} --key --out keys.html"]
+  }
+}
+
+// This would notice a part of an answer anywhere, such as in a comment, an id or a style.
+test "two puzzle booklets differ only in their seeds, their waits and which bars glow" {
+  set_time_limit(120s)
+  expect without_clues(climbing) == without_clues(Plan { ..climbing, seed: 19 })
+}
+
+fn without_clues(plan: Plan) -> Text {
+  entries = booklet.choose(plan)
+  source = puzzles(plan, entries)
+  var rest = source.replace("class='glowing'", "class='dark'")
+  for row in read_rows(source) { rest = rest.replace(">{row.wait} minutes<", "><") }
+  for entry in reverse entries { rest = rest.replace("seed {entry.seed}", "seed") }
+  rest
+}
+
+test "a booklet needs no other file" {
+  plan = Plan { count: 1, seed: 7, level: none }
+  source = each(puzzles(plan, booklet.choose(plan)), keys(plan, booklet.choose(plan)))
+
+  expect source.starts_with("<!doctype html>\n") and source.ends_with("</html>\n")
+  expect source.count("url(") == source.count("url(#")
+  for word in ["src=", "href=", "@import", "<script"] { expect not source.contains(word) }
+}
