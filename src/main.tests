@@ -1,5 +1,5 @@
 // These tests run the real main on a simulated machine.
-import server/scenarios { CommandResult, read_file, run_command }
+import server/scenarios { CommandResult, check_all_or_nothing, read_file, run_command, write_file }
 import ./reader
 
 fn with_tool(scene: fn()) { scenarios.run(main, autostart: false, scene) }
@@ -71,5 +71,86 @@ test "a file that can't be saved is reported" with scenarios {
       exit_code: 1,
       stderr: "motel-clock: \"missing/puzzle.svg\": no such file or folder\n",
     }
+  })
+}
+
+test "it saves a booklet or its keys, and lists the puzzles" with scenarios {
+  set_time_limit(120s)
+  (arguments, list) = each(
+    (
+      "--booklet 5 --seed 7",
+      "1 easy seed 7\n2 easy seed 10\n3 medium seed 11\n4 medium seed 19\n5 hard seed 20\n",
+    ),
+    ("--booklet 3 --seed 171", "1 easy seed 171\n2 medium seed 173\n3 hard seed 175\n"),
+    (
+      "--booklet 3 --seed 18446744073709551615 --level easy",
+      "1 easy seed 18446744073709551615\n2 easy seed 3\n3 easy seed 4\n",
+    ),
+    ("--booklet 2 --seed 178 --level hard", "1 hard seed 178\n2 hard seed 179\n"),
+  )
+
+  with_tool(() => {
+    expect run_command("{arguments} --out puzzles.html") == CommandResult { stdout: list }
+    expect run_command("{arguments} --key --out keys.html") == CommandResult { stdout: list }
+  })
+}
+
+test "it saves the booklet of the count, seed and level that it was asked for" with scenarios {
+  set_time_limit(120s)
+  (arguments, level) = each(("", none), ("-l medium", some(Level.medium)))
+  plan = Plan { count: 2, seed: 171, level }
+  entries = booklet.choose(plan)
+  with_tool(() => {
+    _ = run_command("--booklet 2 -s 171 {arguments} -o puzzles.html")
+    _ = run_command("--booklet 2 -s 171 {arguments} -k -o keys.html")
+    expect read_file("puzzles.html") == booklet_pages.puzzles(plan, entries)
+    expect read_file("keys.html") == booklet_pages.keys(plan, entries)
+  })
+}
+
+test "a loose page of a random booklet says how to make its keys" with scenarios {
+  set_time_limit(120s)
+  with_tool(() => {
+    made = run_command("--booklet 2 --level easy --out puzzles.html")
+    sheet = reader.read_pages(read_file("puzzles.html") else panic("it wasn't saved"))[1]
+    expect run_command(reader.between(sheet, "Its keys: ", "<")) == made
+
+    key = reader.read_pages(read_file("keys.html") else panic("it wasn't saved"))[1]
+    [start] = reader.solve(reader.read_rows(sheet), reader.all_spots()) else panic("no one answer")
+    expect key.contains("The first look was at {start.text()}.")
+  })
+}
+
+test "a booklet with a wrong count, no file, or keys but no seed is refused" with scenarios {
+  (arguments, complaint) = each(
+    ("--booklet 25 --seed 7 --out puzzles.html", "--booklet"),
+    ("--booklet 0 --seed 7 --out puzzles.html", "--booklet"),
+    ("--booklet -1 --seed 7 --out puzzles.html", "--booklet"),
+    ("--booklet few --seed 7 --out puzzles.html", "--booklet"),
+    ("--booklet 3 --seed 7", "--out"),
+    ("--booklet 3 --key --out puzzles.html", "--key needs the --seed"),
+  )
+
+  with_tool(() => {
+    refused = run_command(arguments)
+    expect refused.exit_code == 2 and refused.stdout == "" and refused.stderr.contains(complaint)
+    expect read_file("puzzles.html") is none
+  })
+}
+
+test "a booklet that can't be saved is reported, and isn't listed" with scenarios {
+  with_tool(() => {
+    expect run_command("--booklet 1 --seed 7 --out missing/puzzles.html") == CommandResult {
+      exit_code: 1,
+      stderr: "motel-clock: \"missing/puzzles.html\": no such file or folder\n",
+    }
+  })
+}
+
+test "a crash or a failing disk never leaves half a booklet" with scenarios {
+  set_time_limit(120s)
+  with_tool(() => {
+    write_file("puzzles.html", "last week's booklet")
+    check_all_or_nothing("--booklet 1 --seed 7 --out puzzles.html")
   })
 }
