@@ -2,6 +2,7 @@
 // black and grey by another stylesheet.
 import markup
 import ./booklet { Entry, Plan }
+import ./hints_sheet
 import ./key_sheet
 import ./page { Content }
 import ./puzzle_sheet
@@ -28,6 +29,7 @@ pub fn puzzles(plan: Plan, entries: [Entry]) -> Text uses nothing {
     pages.push(draw_page(plan, caption("Puzzle", at, entry), puzzle_sheet.content(entry.puzzle)))
   }
 
+  pages.push(draw_page(plan, "Hints", hints_sheet.content(entries)))
   document("Puzzles", plan, Html.join(pages))
 }
 

@@ -1,3 +1,4 @@
+import ./hints
 import ./maker { Level }
 import ./reader { between, read_pages, read_rows, read_texts }
 
@@ -11,7 +12,7 @@ test "puzzle k and key k hold all of the single pages of their seed and level" {
   entries = booklet.choose(climbing)
   sheets = read_pages(puzzles(climbing, entries))
   key_pages = read_pages(keys(climbing, entries))
-  expect sheets.size == 3 and key_pages.size == 3
+  expect sheets.size == 4 and key_pages.size == 3
 
   for at, (seed, level) in [(171, Level.easy), (173, Level.medium), (175, Level.hard)] {
     puzzle = maker.make(u64(seed), level)
@@ -20,6 +21,20 @@ test "puzzle k and key k hold all of the single pages of their seed and level" {
       ">Puzzle {label}{below_caption(puzzle_sheet.draw(puzzle, "CAPTION"))}"
     )
     expect key_pages[at].contains(">Key {label}{below_caption(key_sheet.draw(puzzle, "CAPTION"))}")
+  }
+}
+
+test "only the puzzle booklet has hints, on its last page and each by its puzzle's number" {
+  set_time_limit(120s)
+  entries = booklet.choose(climbing)
+  source = puzzles(climbing, entries)
+  rows = read_texts(read_pages(source)[3]).join("|")
+  for at, entry in entries {
+    expect rows.contains("|{at + 1}|{hints.first(entry.puzzle)}|{hints.second(entry.puzzle)}|")
+  }
+
+  for words in [">Try :", ">The hour first changes"] {
+    expect source.count(words) == 3 and not keys(climbing, entries).contains(words)
   }
 }
 
@@ -41,7 +56,7 @@ test "every page leads to the booklet's keys" {
 }
 
 // This would notice a part of an answer anywhere, such as in a comment, an id or a style.
-test "two puzzle booklets differ only in their seeds, their waits and which bars glow" {
+test "two puzzle booklets differ only in their seeds, waits, glowing bars and hints" {
   set_time_limit(120s)
   expect without_clues(climbing) == without_clues(Plan { ..climbing, seed: 19 })
 }
@@ -51,7 +66,12 @@ fn without_clues(plan: Plan) -> Text {
   source = puzzles(plan, entries)
   var rest = source.replace("class='glowing'", "class='dark'")
   for row in read_rows(source) { rest = rest.replace(">{row.wait} minutes<", "><") }
-  for entry in reverse entries { rest = rest.replace("seed {entry.seed}", "seed") }
+  for entry in reverse entries {
+    rest = rest.replace("seed {entry.seed}", "seed")
+    rest = rest.replace(">{hints.first(entry.puzzle)}<", "><")
+    rest = rest.replace(">{hints.second(entry.puzzle)}<", "><")
+  }
+
   rest
 }
 

@@ -19,6 +19,7 @@ text { font: 15px Helvetica, Arial, "Liberation Sans", sans-serif; fill: #000 }
 .footer { font-size: 14px }
 
 .rule { stroke: #777; stroke-width: 2; fill: none }
+.divider { stroke: #bbb }
 .cabinet { fill: #fff; stroke: #000; stroke-width: 2 }
 .glass { fill: #fff; stroke: #777 }
 /* Nothing has a halo on paper. */
