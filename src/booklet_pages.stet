@@ -10,12 +10,14 @@ import ./puzzle_sheet
 const style: Html = embed "booklet_style.html"
 const banner: Html = embed "booklet_banner.html"
 
-// The fill of a dead bar. It isn't hidden by `display: none`, which would switch the pattern off.
+// The fill of a dead bar. It's a gradient since Chromium prints a <pattern> as a blurred bitmap,
+// and it isn't hidden by `display: none`, which would switch it off.
 const stripes: Html = """
   <svg width="0" height="0" style="position: absolute" aria-hidden="true">
-  <pattern id="stripes" width="4" height="4" patternUnits="userSpaceOnUse" patternTransform="rotate(45)">
-  <path fill="#000" d="M0 0h1.4v4h-1.4z"/>
-  </pattern>
+  <linearGradient id="stripes" gradientUnits="userSpaceOnUse" x2="3" y2="3" spreadMethod="repeat">
+  <stop offset="0" stop-color="#fff"/><stop offset="0.1" stop-color="#000"/>
+  <stop offset="0.35" stop-color="#000"/><stop offset="0.45" stop-color="#fff"/>
+  </linearGradient>
   </svg>
 
   """
