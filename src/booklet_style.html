@@ -29,5 +29,5 @@ text { font: 15px Helvetica, Arial, "Liberation Sans", sans-serif; fill: #000 }
 .dark, .unlit { fill: #fff; stroke: #bbb; stroke-width: 0.8 }
 .blank { fill: #fff; stroke: #888; stroke-width: 0.8 }
 .dead { fill: url(#stripes); stroke: #000; stroke-width: 1.2 }
-.unknown { fill: #fff; stroke: #000; stroke-width: 1.2; stroke-dasharray: 2.5 2.5 }
+.unknown { fill: #fff; stroke: #000; stroke-width: 1.6; stroke-dasharray: 3 2.5 }
 </style>

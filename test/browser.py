@@ -32,16 +32,20 @@ def only_dejavu():
     return {**os.environ, "FONTCONFIG_FILE": str(config)}
 
 
+def visit(browser, page, env, *actions):
+    # Chromium's sandbox can't start as root, and it's only shown our own pages.
+    flags = "--headless --no-sandbox --disable-gpu --disable-background-networking".split()
+    flags += [f"--user-data-dir={page.parent}/profile", *actions]
+    return subprocess.check_output([browser, *flags, page.as_uri()], stderr=subprocess.DEVNULL,
+                                   env=env, timeout=120)
+
+
 def render(browser, sources, env):
     probe = pathlib.Path(__file__).with_name("probe.js").read_text()
     page = pathlib.Path("pages.html").resolve()
     script = f"{probe}report({json.dumps(sources)})"
     page.write_text(f"<body style='margin: 0'><script>{script}</script>")
-    # Chromium's sandbox can't start as root, and it's only shown our own pages.
-    flags = "--headless --no-sandbox --disable-gpu --disable-background-networking".split()
-    flags += [f"--user-data-dir={page.parent}/profile", "--virtual-time-budget=60000", "--dump-dom"]
-    dom = subprocess.check_output([browser, *flags, page.as_uri()], stderr=subprocess.DEVNULL,
-                                  env=env, timeout=120)
+    dom = visit(browser, page, env, "--virtual-time-budget=60000", "--dump-dom")
     report = re.search(r"<body[^>]*>(\[.*\])</body>", dom.decode(), re.S)
     assert report, "the browser couldn't draw the pages"
     return json.loads(html.unescape(report[1]), object_hook=lambda item: SimpleNamespace(**item))
@@ -79,7 +83,7 @@ def glows(bar):
     return shine > 7
 
 
-def read_rows(page):
+def read_rows(page, glows):
     rows, elapsed = [], 0
     for label in texts(page, r"First$|\d+ minutes$"):
         elapsed += 0 if label.words == "First" else int(label.words.split()[0])
@@ -119,13 +123,13 @@ def check_texts(page):
         assert apart(a, b), f"{a.words!r} runs into {b.words!r}"
 
 
-def solve(sheet):
+def solve(sheet, glows=glows):
     [label] = texts(sheet, "Its digits")
     chart = read_digits([bar for bar in sheet.bars if abs(bar.y - label.y) < 35], 10)
     for (digit, letter), bar in chart.items():
         assert (contrast(bar.center, sheet.paper) > 3) == (letter in DIGITS[digit]), "wrong chart"
 
-    rows = read_rows(sheet)
+    rows = read_rows(sheet, glows)
     working = set().union(*(row.glowing for row in rows))
     starts = [start for start in range(1440)
               if all(row.glowing == lit(start + row.elapsed) & working for row in rows)]
@@ -154,9 +158,9 @@ def read_legend(key):
     return meaning_of
 
 
-def check_key(key, start, sheet_rows, working):
+def check_key(key, start, sheet_rows, working, glows=glows, read_legend=read_legend):
     assert texts(key, f"The first look was at {clock(start)}."), "wrong answer"
-    meaning_of, rows = read_legend(key), read_rows(key)
+    meaning_of, rows = read_legend(key), read_rows(key, glows)
     assert [(r.elapsed, r.glowing) for r in rows] == [(r.elapsed, r.glowing) for r in sheet_rows]
 
     called_for = set()
@@ -209,4 +213,5 @@ def main():
     read_pages(render(browser, sources, wide_fonts), "DejaVu")
 
 
-main()
+if __name__ == "__main__":
+    main()

@@ -1,5 +1,5 @@
-// Runs in the browser for browser.py. It reports where each bar and text lands on a page, and how
-// the pixels there came out. It looks at no class name.
+// Runs in the browser for browser.py and paper.py. It reports where each bar and text lands on a
+// page, and how the pixels there came out. It looks at no class name.
 async function probe(source) {
   const image = new Image();
   image.src = "data:image/svg+xml," + encodeURIComponent(source);
@@ -13,6 +13,12 @@ async function probe(source) {
     return Array.from({ length: bytes.length / 4 }, (_, i) => [...bytes.slice(i * 4, i * 4 + 4)]);
   };
 
+  // The share of an area that a photocopier, which knows only black and white, would make black.
+  const ink = (...area) => {
+    const reds = canvas.getImageData(...area).data.filter((_, i) => i % 4 == 0);
+    return reds.filter(red => red < 128).length / reds.length;
+  };
+
   const measure = element => {
     const { left, top, right, bottom, width, height } = element.getBoundingClientRect();
     const [x, y] = [left + width / 2, top + height / 2];
@@ -21,12 +27,18 @@ async function probe(source) {
     return {
       words: element.textContent, x, y, left, top, right, bottom,
       center: pixels(x, y, 1, 1)[0], darkest: colors[0], brightest: colors.at(-1),
+      // This leaves out a bar's tips, where its neighbours begin.
+      ink: width > height ? ink(x - 10, y - 5, 20, 10) : ink(x - 5, y - 10, 10, 20),
     };
   };
 
   const svg = new DOMParser().parseFromString(source, "image/svg+xml").documentElement;
   document.body.replaceChildren(svg);
+  const bytes = canvas.getImageData(0, 0, image.width, image.height).data;
   return {
+    ink: ink(0, 0, image.width, image.height),
+    banner_ink: ink(0, 0, image.width, 150),
+    is_grey: bytes.every((byte, i) => i % 4 > 1 || byte == bytes[i + 1]),
     paper: pixels(4, image.height - 4, 1, 1)[0],
     edges: svg.getBoundingClientRect(),
     boxes: [...svg.querySelectorAll("rect")].map(box => box.getBoundingClientRect()),

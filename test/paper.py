@@ -1,0 +1,134 @@
+#!/usr/bin/env python3
+"""Has Chromium print some booklets on A4 and Letter, and counts the sheets. Then it reads their
+pages as browser.py does, but from a photocopy, in which every pixel is black or white. It does both
+in the fonts that the pages ask for, and again in wide ones that stand in for them."""
+import itertools, os, pathlib, re, shutil, subprocess, sys
+
+sys.dont_write_bytecode = True
+from browser import check_key, check_texts, lit, only_dejavu, render, skip, solve, texts, visit
+
+# These have the most hints, the longest key, and the longest seed and level.
+BOOKLETS = [f"24 --seed {2 ** 64 - 1000} --level easy", "2 --seed 178 --level hard",
+            f"1 --seed {2 ** 64 - 1} --level medium"]
+
+# Widths and heights, in points.
+PAPERS = {"A4": (595, 842), "Letter": (612, 792)}
+
+
+def make(options):
+    """Returns the list that's printed, the puzzle booklet and the key booklet."""
+    command = [os.environ["PROGRAM"], "--booklet", *options.split(), "--out", "booklet.html"]
+    listed = subprocess.check_output(command, text=True)
+    puzzles = pathlib.Path("booklet.html").read_text()
+    assert subprocess.check_output([*command, "--key"], text=True) == listed
+    return listed.splitlines(), puzzles, pathlib.Path("booklet.html").read_text()
+
+
+def check_sheets(browser, env, booklet, count):
+    """A page that overflowed, or a blank one, would add a sheet."""
+    for paper, size in PAPERS.items():
+        page, pdf = pathlib.Path("print.html").resolve(), pathlib.Path("print.pdf").resolve()
+        page.write_text(booklet.replace("</head>", f"<style>@page {{ size: {paper} }}</style></head>"))
+        visit(browser, page, env, f"--print-to-pdf={pdf}")
+        printed = pdf.read_bytes()
+        pdf.unlink()
+
+        sheets = re.findall(rb"/MediaBox \[0 0 ([\d.]+) ([\d.]+)\]", printed)
+        assert len(sheets) == count, f"{len(sheets)} sheets of {paper} for {count} pages"
+        assert all((round(float(w)), round(float(h))) == size for w, h in sheets), sheets[0]
+        assert b"/Subtype /Image" not in printed, "something is printed as a bitmap"
+
+
+def pictures(booklet):
+    """Each page as an SVG file of its own, on white, with the booklet's style and stripes."""
+    shared = "".join(re.findall(r"<style>.*?</style>|<linearGradient.*?</linearGradient>", booklet, re.S))
+    pages = re.findall(r'<section><svg viewBox="0 0 (\d+) (\d+)">(.*?)</svg>', booklet, re.S)
+    return [f'<svg xmlns="http://www.w3.org/2000/svg" width="{width}" height="{height}">{shared}'
+            f'<rect width="100%" height="100%" fill="#fff"/>{body}</svg>'
+            for width, height, body in pages]
+
+
+def glows(bar):
+    is_solid = bar.center == [0, 0, 0, 255] and bar.ink > 0.7
+    assert is_solid or bar.ink == 0, "a bar is neither solid black nor faint"
+    return is_solid
+
+
+def read_legend(key):
+    """Returns a function that says what a bar means, by the sample that has as much ink."""
+    inks = {"unlit": 0}
+    for meaning in ("Dead", "Working", "Can’t tell"):
+        [words] = texts(key, meaning + ":")
+        [sample] = [bar for bar in key.bars if abs(bar.y - words.y) < 8 and bar.x < words.x]
+        inks[meaning] = sample.ink
+    for a, b in itertools.combinations(inks, 2):
+        assert abs(inks[a] - inks[b]) > 0.1, f"{a} and {b} look alike: {inks}"
+
+    return lambda bar: min(inks, key=lambda meaning: abs(inks[meaning] - bar.ink))
+
+
+def allowed_minutes(rows, working):
+    def minute_digits(spots):
+        return {spot for spot in spots if spot[0] >= 2}
+
+    return [minute for minute in range(60)
+            if all(minute_digits(row.glowing) == minute_digits(lit(minute + row.elapsed) & working)
+                   for row in rows)]
+
+
+def check_hints(hints, number, start, rows, working):
+    [label] = texts(hints, f"{number}$")
+    row = sorted((text for text in hints.texts if abs(text.y - label.y) < 8), key=lambda t: t.x)
+    minutes = ", ".join(f":{minute:02}" for minute in allowed_minutes(rows, working))
+    looks = sum((start + look.elapsed) // 60 == start // 60 for look in rows)
+    assert [text.words for text in row[1:]] == [
+        f"Try {minutes}.", f"The hour first changes between looks {looks} and {looks + 1}."]
+
+
+def read_booklet(listed, sheets, hints, keys):
+    for page in [*sheets, hints, *keys]:
+        check_texts(page)
+        assert page.is_grey and page.ink < 0.1 and page.banner_ink < 0.1, "a page is colored or dark"
+
+    starts, half_hours = [], []
+    for line, sheet, key in zip(listed, sheets, keys, strict=True):
+        number, level, _, seed = line.split()
+        assert texts(sheet, f"Puzzle {number} · seed {seed} · {level}$")
+        assert texts(key, f"Key {number} · seed {seed} · {level}$")
+        start, rows, working = solve(sheet, glows)
+        check_key(key, start, rows, working, glows, read_legend)
+        check_hints(hints, number, start, rows, working)
+        starts.append(start)
+        half_hours.append((start + 30) % 60 in allowed_minutes(rows, working))
+
+    assert len(set(starts)) == len(starts), "an answer is repeated"
+    assert (True, True) not in zip(half_hours, half_hours[1:]), "half-hour puzzles are neighbours"
+    firsts, seconds = texts(hints, "Try :"), texts(hints, "The hour first")
+    assert max(t.right for t in firsts) + 20 < min(t.left for t in seconds), "can't cover a column"
+
+
+def check(browser, env, fonts, booklets):
+    for options, (listed, puzzles, keys) in booklets.items():
+        print(f"printing --booklet {options}, in {fonts}", file=sys.stderr)
+        count = int(options.split()[0])
+        check_sheets(browser, env, puzzles, count + 1)
+        check_sheets(browser, env, keys, count)
+        pages = render(browser, pictures(puzzles) + pictures(keys), env)
+        read_booklet(listed, pages[:count], pages[count], pages[count + 1:])
+
+
+def main():
+    browser = shutil.which("chromium") or shutil.which("chromium-browser")
+    if not browser:
+        skip("Chromium isn't installed")
+
+    booklets = {options: make(options) for options in BOOKLETS}
+    check(browser, os.environ, "this machine's fonts", booklets)
+
+    wide_fonts = only_dejavu()
+    if not wide_fonts:
+        skip("DejaVu isn't installed, so the booklets were only printed in this machine's fonts")
+    check(browser, wide_fonts, "DejaVu", booklets)
+
+
+main()
