@@ -18,3 +18,11 @@ check() {
 check easy "2266158812 24799"
 check medium "1147450831 32287"
 check hard "617822425 31879"
+
+# A booklet's keys are made again too, from its count, its seed and any level.
+"$PROGRAM" --booklet 24 --seed 7 --out puzzles.html > list
+found=$(cut -d ' ' -f 4 list | paste -s -d ' ' -)
+if [ "$found" != "7 10 11 14 15 18 19 20 21 22 23 35 36 37 38 94 95 97 98 99 101 102 107 108" ]; then
+  echo "The booklet of 24 from seed 7 now has other puzzles: $found." >&2
+  exit 1
+fi
