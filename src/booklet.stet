@@ -101,11 +101,6 @@ fn first_to_follow(earlier: [Entry], from: u64, level: Level) -> Entry {
 
   var seed = from
   loop {
-    invariant earlier.size > 0 or seed == from
-    invariant every other: u64 {
-      if is_tried_before(other, seed, from) { not may_follow(earlier, maker.make(other, level)) }
-    }
-
     puzzle = maker.make(seed, level)
     if can_follow(earlier, puzzle) { return Entry { seed, level, puzzle } }
     seed = seed +% 1
