@@ -4,7 +4,7 @@ Makes puzzles about the clock on a motel sign, some of whose bars have burned ou
 SVG page with a few glimpses of the clock, at stated intervals. The reader works out the starting
 time and the dead bars, which can't be done without following the minutes as they roll over into
 the hour. The key gives the reasoning, restores each reading, and marks each bar as dead, working
-or impossible to tell.
+or impossible to tell. It also makes booklets to print, with hints.
 
 ## Running it
 
@@ -23,6 +23,21 @@ puzzle. A wrong option exits with 2, and a failed save with 1.
 | easy | 3 | 45 minutes | 1 to 3 | the minutes |
 | medium | 4 | 59 minutes | 2 to 4 | the minutes |
 | hard | 4 | 150 minutes | 3 to 5 | the minutes, and the hour |
+
+## Making and printing a booklet
+
+    out/motel-clock --booklet 12 --seed 7 --out puzzles.html
+    out/motel-clock --booklet 12 --seed 7 --key --out keys.html
+
+Each saves one HTML file, and lists its puzzles in lines such as `3 medium seed 11`. A booklet has
+1 to 24 puzzles. It climbs through easy, medium and hard in equal shares, or with `--level` keeps to
+one. Seeds are passed over so that no answer repeats and no two half-hour puzzles are neighbours.
+Most medium puzzles are of that kind, so 24 medium ones can take a quarter of a minute.
+
+Open each file in a browser and print it, upright on A4 or Letter. Every page takes one sheet, and
+is black and grey for the photocopier. Turn off the browser's headers and footers if you don't want
+them. The puzzles end with a page of hints, in two columns so that one can be covered. The foot of
+every page gives the options that make the keys, even if the seed was a random one.
 
 ## How far to trust it
 
@@ -49,10 +64,19 @@ puzzle. A wrong option exits with 2, and a failed save with 1.
   as "(H+2):15", is that minute moved on by the time that has passed. "No hour fits." and "Only
   H = 05 fits." are true whichever bars are supposed to be dead.
 
+**Proved,** of the puzzles that are chosen for a booklet:
+- There are as many as were asked for, and each is the ordinary puzzle of its seed and level. The
+  first has the booklet's seed, and all have any level that was asked for.
+- No two have the same answer, and no two half-hour puzzles are neighbours. A seed is only passed
+  over if its puzzle would break one of those rules.
+- The first hint's minutes are just those that the minute digits allow, ascending. The true one is
+  among them, and never alone. The second hint counts just the looks before the hour first changes.
+- They aren't listed until the save has succeeded.
+
 **Where the proofs stop.** They take on trust which bars each time lights, and that the program's
 table of levels is the one above. They end at the look that's chosen for each bar and the words of
-each step, and say nothing of how those are put on the page. Nor do they show that the search ever
-ends.
+each step, and at the numbers in each hint, and say nothing of how those are put on the page. Nor do
+they show that the search for a puzzle, or for a booklet's next one, ever ends.
 
 **Only tested:**
 - Which bars each time lights, and how it's written, for all 1,440 times.
@@ -68,5 +92,12 @@ ends.
 - That a seed still makes the puzzle that was printed, in its waits and every bar, for 20 seeds at
   each level. The compiler checks that the search and the drawing use no clock, file or outside
   randomness.
+- A booklet's pages: that puzzle k and key k hold the single pages of one seed and level, how the
+  hints are worded, and that two puzzle booklets differ only in their seeds, waits, glowing bars and
+  hints. Also how the levels are shared out, and that a crash or a failing disk leaves no half file.
+- A booklet on paper. test/paper.py has Chromium print three booklets and their keys on A4 and
+  Letter, and counts the sheets. It solves each page from a black and white copy, and checks its key
+  and hints, and that no text is cut off. It too runs again in DejaVu, and is skipped without them.
+  No other browser has been tried.
 - The table of levels, how many bars are dead in each digit, the command line, and that the search
   ends, which usually takes under a fifth of a second.
