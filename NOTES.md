@@ -1,5 +1,12 @@
 # Notes
 
+## Open question
+- What should `--start` do with a time that no puzzle of the level can have as its answer? The ticket
+  takes any time, but over a third of them at easy can't keep rule 3, rule 5 or the level's own rules.
+  At medium, 12:00 always looks like 02:00 with dead bars. For now those rules win, and the time is
+  refused. Longer waits, or a printed clue such as "it was after ten", would let more times in, but
+  the puzzle would no longer be an ordinary one of its level.
+
 ## Rules that must always hold
 1. The same bars are dead in every picture, and every other bar shows the true time.
 2. From one picture to the next, the time moves on by exactly the stated minutes, even past midnight.
@@ -8,11 +15,13 @@
 5. I can't do without the rollover. The minutes roll over between two pictures, and the minute
    digits alone also fit a wrong time, at which I'd mix up dead bars and unlit ones.
 6. The puzzle sheet gives nothing away: a dead bar looks just like an unlit one.
-7. A puzzle's seed and level always give me the same puzzle, and the key that belongs to it.
+7. A puzzle's seed and level, with its `--start` if it had one, always give me the same puzzle, and
+   the key that belongs to it.
 8. No two puzzles in a booklet have the same answer, and no two half-hour puzzles are neighbours.
 9. Key number k belongs to puzzle number k, and both match the single pages of that seed and level.
 10. Every hint is true, and the hints are the only part of any answer in a puzzle booklet, even
     unseen in its source.
+11. When I get a puzzle with `--start`, its answer is the time that I gave.
 
 ## Other rules that a user would notice
 - The clock is a 24-hour one, from 00:00 to 23:59, with a leading zero.
@@ -27,6 +36,12 @@
 - Any wait is at least 3 minutes.
 - No puzzle both starts and ends between 10:00 and 19:59. A leading 1 could always be a 0 with dead
   bars, so two starting times would fit.
+- `--start` takes two digits, a colon and two digits, from 00:00 to 23:59, and can't go with
+  `--booklet`. Anything else exits with 2 and writes no page.
+- So does a time that no puzzle of the level has as its answer. That never depends on the seed, and
+  the message names any levels that do have one.
+- A page that's made with `--start` says "chosen start" after its seed and level, since those two
+  alone would make another puzzle's key. The puzzle sheet never gives the time.
 - A booklet's first puzzle has the booklet's seed. Each later place tries the seeds after the last
   one taken, in order and at its own level, and takes the first that keeps rule 8. After the largest
   seed comes 0.
