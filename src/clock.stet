@@ -87,3 +87,23 @@ spec fn is_one_tick(before: Int, after: Int) -> Bool {
 
 // Writes a time as the clock shows it, such as "07:05".
 pub fn format(time: Time) -> Text { "{(time / 60).zero_pad(2)}:{(time % 60).zero_pad(2)}" }
+
+// Reads a time as the clock shows it, and in no other form.
+pub fn parse(text: Str) -> Time? {
+  claim every time: Time { (result == time) == spells(text, time) }
+
+  [a, b, ':', c, d] = text.bytes else return none
+  hour = (try a.to_digit(10)) * 10 + (try b.to_digit(10))
+  minute = (try c.to_digit(10)) * 10 + (try d.to_digit(10))
+  if hour < 24 and minute < 60 { hour * 60 + minute } else { none }
+}
+
+// The text is the time's four digits, with a colon in the middle.
+spec fn spells(text: Str, time: Time) -> Bool {
+  text.size == 5
+    and text[0] == '0' + time / 600
+    and text[1] == '0' + time / 60 % 10
+    and text[2] == ':'
+    and text[3] == '0' + time % 60 / 10
+    and text[4] == '0' + time % 10
+}

@@ -46,3 +46,16 @@ test "no two times look alike on a working clock" {
 expect format(later(9 * 60 + 59, 1)) == "10:00"
 expect format(later(23 * 60 + 59, 1)) == "00:00"
 expect format(later(23 * 60 + 40, 85)) == "01:05"
+
+test "every time is read back as it's written" {
+  for time in 0..minutes_per_day { expect parse(format(time)) == time }
+}
+
+test "a time in any other form isn't read" {
+  for text in [
+    "", "7:45", "0745", "07:60", "24:00", "07:4", "007:45", "07:45:00", "07.45", "+7:45", "07:-5",
+    " 7:45", "07:45 ", "07:45\n", "0a:45", "٧:45",
+  ] {
+    expect parse(text) is none
+  }
+}
