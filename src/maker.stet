@@ -89,15 +89,29 @@ fn choose_glimpses(edit rng: random.Rng, start: Time, faults: Bars, level: Level
 
   for _ in 0..tries_per_clock {
     moments = choose_moments(edit rng, level)
-    glimpses = watch(start, faults, moments)
-    if not is_promising(glimpses) { continue }
-
-    puzzle = Puzzle.of(start, faults, moments) else continue
-    if level.hides_hour and not rollover.hides_hour(start, glimpses) { continue }
-    if needs_every_picture(glimpses) { return puzzle }
+    if vet(start, faults, moments, level) is some(puzzle) { return puzzle }
   }
 
   none
+}
+
+// Returns none unless looking at this clock at these moments makes a puzzle that's good enough.
+pub fn vet(start: Time, faults: Bars, moments: [Minutes], level: Level) -> Puzzle? {
+  claim if result is some(puzzle) {
+    puzzle.start == start
+      and puzzle.glimpses == watch(start, faults, moments)
+      and is_lively(puzzle.glimpses)
+      and has_no_spare_picture(puzzle.start, puzzle.glimpses)
+      and rollover.fitting_minutes(puzzle.glimpses).size <= 4
+      and if level == :hard { rollover.hides_hour(puzzle.start, puzzle.glimpses) }
+  }
+
+  glimpses = watch(start, faults, moments)
+  if not is_promising(glimpses) { return none }
+
+  puzzle = try Puzzle.of(start, faults, moments)
+  if level.hides_hour and not rollover.hides_hour(start, glimpses) { return none }
+  if needs_every_picture(glimpses) { puzzle } else { none }
 }
 
 fn choose_faults(edit rng: random.Rng, level: Level) -> Bars {
