@@ -20,7 +20,7 @@ pub table Level | pictures: Int | longest_wait: Int | fewest_dead: Int | most_de
 const shortest_wait = 3
 
 // The most starting minutes that a reader has to try against the hour digits.
-const most_minutes_to_try = 4
+pub const most_minutes_to_try = 4
 
 // Some starting minutes make puzzles far more readily than others. Each is given many clocks before
 // it's dropped, or the same few would be the answer nearly every time.

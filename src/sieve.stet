@@ -1,0 +1,216 @@
+// Finds the dead bars that make a puzzle of a given start and moments. There are up to 70 million
+// sets of them, far too many to vet. But each half of the clock can be sifted by itself, and the
+// two only meet in which starting minutes they allow.
+//
+// `maker.vet` has the last word, so a slip here can't let a bad puzzle through. It could lose a
+// good one, which is why the tests compare the two.
+import arrays
+import ./clock { Bar, Bars, Minutes, Place, Segment, Time, face, later }
+import ./maker { Level, most_minutes_to_try }
+
+const most_pictures = 4
+
+const faces = List.filled_by(clock.minutes_per_day, time => face(time))
+const all_minutes: List<Time> = List.filled_by(60, minute => minute)
+
+// A set of the starts that a reader might suspect, with a bit for each place in a list of them.
+type Suspects = i128
+
+const everyone: Suspects = -1
+
+fn suspect(at: Size) -> Suspects { i128(1) << at }
+
+// The suspects that fit all the pictures, and those that fit with each picture left out.
+data Fitting { all: Suspects, without: [Suspects; most_pictures] }
+
+fn Fitting.meet(self, other: Fitting) -> Fitting {
+  var both = Fitting { all: @all & other.all, without: @without }
+  for at in 0..most_pictures { both.without[at] &= other.without[at] }
+  both
+}
+
+fn Fitting.map(self, change: fn(Suspects) -> Suspects) -> Fitting {
+  Fitting { all: change(@all), without: arrays.map(@without, change) }
+}
+
+// Some dead bars in one part of the clock, and the suspects that fit that part of the pictures.
+data Part { faults: Bars, fitting: Fitting }
+
+// Every set of faults that the level allows and `maker.vet` accepts, and a few that it refuses
+// since two pictures look the same.
+pub fn faults_to_try(start: Time, moments: [Minutes], level: Level) -> List<Bars> {
+  require moments.size <= most_pictures
+
+  spans = spans_that_carry_alike(moments)
+  minute_halves = sift_minutes(start, moments, level, spans)
+  if minute_halves.is_empty() { return [] }
+
+  var found = List<Bars>()
+  for hours in sift_hours(start, moments, level, spans) {
+    for minutes in minute_halves {
+      if (hours.fitting.all & minutes.fitting.all) != 0 { continue }
+      rivals = hours.fitting.meet(minutes.fitting)
+      if not rivals.without[..moments.size].has(0) { found.push(hours.faults | minutes.faults) }
+    }
+  }
+
+  found
+}
+
+// A run of starting minutes that have rolled over equally often in every picture, so that the hour
+// digits can't tell them apart.
+data Span { first: Time, minutes: Suspects }
+
+fn spans_that_carry_alike(moments: [Minutes]) -> List<Span> {
+  var spans = List<Span>()
+  for minute in all_minutes {
+    if minute == 0 or moments.any(elapsed => (minute + elapsed) % 60 == 0) {
+      spans.push(Span { first: minute, minutes: 0 })
+    }
+
+    spans[spans.size - 1].minutes |= suspect(minute)
+  }
+
+  spans
+}
+
+fn span_of(start: Time, spans: [Span]) -> Size {
+  spans.find_last_where(span => span.first <= start % 60) else panic("the first span starts at 0")
+}
+
+// The minute digits that leave a short list to try, in which the carry can rule out every wrong
+// minute, and one of those mixes up dead bars and unlit ones. The suspects are the 60 minutes.
+fn sift_minutes(start: Time, moments: [Minutes], level: Level, spans: [Span]) -> List<Part> {
+  right = suspect(start % 60)
+  alike = spans[span_of(start, spans)].minutes
+  called_for = minute_bars_lit(start, moments)
+  var decoys: Suspects = 0
+  for minute in all_minutes {
+    if minute_bars_lit(minute, moments) != called_for { decoys |= suspect(minute) & ~alike }
+  }
+
+  var tens = digits(:minute_tens, start, moments, level, all_minutes)
+  var ones = digits(:minute_ones, start, moments, level, all_minutes)
+  tens.retain(digit => (digit.fitting.all & decoys) != 0)
+  ones.retain(digit => (digit.fitting.all & decoys) != 0)
+  pairs(tens, ones, fitting => {
+    (fitting & decoys) != 0
+      and (fitting & alike) == right
+      and u64(fitting).count_ones() <= most_minutes_to_try
+  })
+}
+
+fn minute_bars_lit(start: Time, moments: [Minutes]) -> Bars {
+  var lit: Bars = 0
+  for elapsed in moments { lit |= faces[later(start, elapsed)] }
+  lit & clock.minute_bars
+}
+
+// The hour digits that allow just one hour with the true minute. The suspects are the 24 hours of
+// each span, but in the result they're the minutes that a wrong start could have.
+fn sift_hours(start: Time, moments: [Minutes], level: Level, spans: [Span]) -> List<Part> {
+  starts: List<Time> = List.filled_by(spans.size * 24, at => at % 24 * 60 + spans[at / 24].first)
+  true_span = span_of(start, spans)
+  right = suspect(true_span * 24 + start / 60)
+  var wrong_hours: Suspects = 0
+  for at, other in starts {
+    if other / 60 != start / 60 { wrong_hours |= suspect(at) }
+  }
+
+  tens = digits(:hour_tens, start, moments, level, starts)
+  ones = digits(:hour_ones, start, moments, level, starts)
+  var halves = pairs(tens, ones, fitting => {
+    (fitting & hours_of(true_span)) == right
+      and (not level.hides_hour or (fitting & wrong_hours) != 0)
+  })
+
+  for edit half in halves {
+    half.fitting = half.fitting.map(fitting => {
+      var minutes = spans[true_span].minutes & ~suspect(start % 60)
+      for at, span in spans {
+        if (fitting & ~right & hours_of(at)) != 0 { minutes |= span.minutes }
+      }
+
+      minutes
+    })
+  }
+
+  halves
+}
+
+fn hours_of(span: Size) -> Suspects { i128(0xff_ffff) << (span * 24) }
+
+// Each way to put two digits together, if it's wanted for the suspects that fit all the pictures.
+fn pairs(tens: [Part], ones: [Part], is_wanted: fn(Suspects) -> Bool) -> List<Part> {
+  var halves = List<Part>()
+  for left in tens {
+    for right in ones {
+      if not is_wanted(left.fitting.all & right.fitting.all) { continue }
+      fitting = left.fitting.meet(right.fitting)
+      halves.push(Part { faults: left.faults | right.faults, fitting })
+    }
+  }
+
+  halves
+}
+
+// Each way for one digit to have as many dead bars as the level says, and never be wholly dark.
+fn digits(
+  place: Place,
+  start: Time,
+  moments: [Minutes],
+  level: Level,
+  starts: [Time],
+) -> List<Part> {
+  bars: Bars = 0b1111111 << place.shift
+  var parts: List<Part> = [
+    Part { faults: bars, fitting: Fitting { all: everyone, without: [everyone; most_pictures] } },
+  ]
+
+  // Begin with a dead digit. Mending a bar, or not, doubles the list.
+  for segment in Segment.all {
+    bar = Bar { place, segment }
+    fitting = fitting_bar(bar, start, moments, starts)
+    for at in 0..parts.size {
+      part = parts[at]
+      parts.push(Part { faults: part.faults & ~bar.mask(), fitting: part.fitting.meet(fitting) })
+    }
+  }
+
+  parts.retain(part => {
+    level.fewest_dead <= part.faults.count_ones() <= level.most_dead
+      and moments.all(elapsed => (faces[later(start, elapsed)] & bars & ~part.faults) != 0)
+  })
+
+  parts
+}
+
+// The suspects that fit one working bar. Unless it's seen to glow, it might be dead, and all fit.
+fn fitting_bar(bar: Bar, start: Time, moments: [Minutes], starts: [Time]) -> Fitting {
+  var lit = [false; most_pictures], agreeing = [everyone; most_pictures]
+  for picture, elapsed in moments {
+    var lighting: Suspects = 0
+    for at, other in starts {
+      if bar.is_in(faces[later(other, elapsed)]) { lighting |= suspect(at) }
+    }
+
+    lit[picture] = bar.is_in(faces[later(start, elapsed)])
+    agreeing[picture] = if lit[picture] { lighting } else { ~lighting }
+  }
+
+  Fitting {
+    all: fitting_without(none, lit, agreeing),
+    without: arrays.filled_by(at => fitting_without(at, lit, agreeing)),
+  }
+}
+
+fn fitting_without(left_out: Size?, lit: [Bool], agreeing: [Suspects]) -> Suspects {
+  var glows = false, fitting = everyone
+  for picture, suspects in agreeing {
+    if picture == left_out { continue }
+    glows = glows or lit[picture]
+    fitting &= suspects
+  }
+
+  if glows { fitting } else { everyone }
+}
