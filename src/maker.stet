@@ -7,6 +7,7 @@ import ./clock { Bar, Bars, Minutes, Place, Segment, Time }
 import ./evidence { Glimpse, explains, fits, fitting_starts, watch }
 import ./puzzle { Puzzle }
 import ./rollover
+import ./sieve
 
 // `fewest_dead` and `most_dead` are for each digit. `hides_hour` asks that the hour digits can't be
 // read by themselves either.
@@ -76,6 +77,67 @@ pub fn make(seed: u64, level: Level) -> Puzzle uses nothing {
       if choose_glimpses(edit rng, start, faults, level) is some(puzzle) { return puzzle }
     }
   }
+}
+
+// Makes a puzzle with this answer, or returns none if the level has no such puzzle. Blind tries, as
+// in `make`, would take hours for some times and never end for others. So this goes through all the
+// level's waits, in an order that the seed decides, and sifts the faults for each.
+pub fn make_starting_at(start: Time, seed: u64, level: Level) -> Puzzle? uses nothing {
+  claim if result is some(puzzle) { puzzle.start == start }
+  claim if result is some(puzzle) {
+    is_paced(puzzle.glimpses, level)
+      and is_lively(puzzle.glimpses)
+      and has_no_spare_picture(puzzle.start, puzzle.glimpses)
+      and rollover.fitting_minutes(puzzle.glimpses).size <= 4
+      and if level == :hard { rollover.hides_hour(puzzle.start, puzzle.glimpses) }
+  }
+
+  var rng = random.stream(seed, start)
+  var order: List<Size> = List.filled_by(level.waits().pow(level.pictures - 1), number => number)
+  rng.shuffle(edit order)
+  for number in order {
+    moments = numbered_moments(number, level)
+    if keeps_a_leading_one(start, moments[moments.size - 1]) { continue }
+
+    var candidates = sieve.faults_to_try(start, moments, level)
+    rng.shuffle(edit candidates)
+    for faults in candidates {
+      if vet(start, faults, moments, level) is some(puzzle) { return puzzle }
+    }
+  }
+
+  none
+}
+
+// How many different waits there can be between two pictures.
+fn Level.waits(self) -> Int { @longest_wait - shortest_wait + 1 }
+
+// Each digit of the number, in base `waits`, picks one wait.
+fn numbered_moments(number: Size, level: Level) -> List<Minutes> {
+  claim result.size == level.pictures
+  claim every at in 1..result.size { 3 <= result[at] - result[at - 1] <= level.longest_wait }
+
+  var moments: List<Minutes> = [0], elapsed = 0, rest = number
+  for _ in 1..level.pictures {
+    elapsed += shortest_wait + rest % level.waits()
+    rest /= level.waits()
+    moments.push(elapsed)
+  }
+
+  moments
+}
+
+// A leading 1 could always be a 0 with dead bars, so such moments aren't worth sifting.
+fn keeps_a_leading_one(start: Time, duration: Minutes) -> Bool {
+  claim every puzzle: Puzzle {
+    if result and puzzle.start == start {
+      puzzle.glimpses.any(glimpse => glimpse.elapsed > duration)
+    }
+  } by {
+    if result and puzzle.start == start { outlasts_a_leading_one(puzzle) }
+  }
+
+  start >= 10 * 60 and start + duration < 20 * 60
 }
 
 fn choose_glimpses(edit rng: random.Rng, start: Time, faults: Bars, level: Level) -> Puzzle? {

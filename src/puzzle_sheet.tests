@@ -11,7 +11,19 @@ fn without(rows: [Row], at: Size) -> List<Row> {
 test "a reader finds just one start, and needs the rollover and every picture" {
   set_time_limit(120s)
   level = each(Level.all)
-  puzzle = maker.make(each(1, 2, 3, 4), level)
+  check_solving(maker.make(each(1, 2, 3, 4), level), level)
+}
+
+test "so does the reader of a puzzle whose start was chosen" {
+  set_time_limit(120s)
+  level = each(Level.all)
+  start: clock.Time = each(0, 4 * 60 + 17, 18 * 60 + 45, 23 * 60 + 59)
+  puzzle = maker.make_starting_at(start, 7, level) else panic("it has a puzzle")
+  expect puzzle.start == start
+  check_solving(puzzle, level)
+}
+
+fn check_solving(puzzle: Puzzle, level: Level) {
   rows = read_rows(draw(puzzle, ""))
 
   [start] = solve(rows, all_spots()) else panic("there should be just one answer")

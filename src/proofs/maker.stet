@@ -14,3 +14,25 @@ proof fn leaves_a_rival(start: Time, glimpses: [Glimpse], at: Size) {
     prove starts.has(other) and other != start
   }
 }
+
+// If every picture were from 10:00 to 19:59, a start ten hours earlier would fit too.
+proof fn outlasts_a_leading_one(puzzle: Puzzle) {
+  require puzzle.start >= 600
+  claim any glimpse in puzzle.glimpses { puzzle.start + glimpse.elapsed >= 1200 }
+
+  spec dead = ~evidence.working_bars(puzzle.glimpses)
+  spec not_in_one = (clock.shape(0) & ~clock.shape(1)) << Place.hour_tens.shift
+  prove fits(puzzle.start, puzzle.glimpses)
+  if puzzle.glimpses.all(glimpse => puzzle.start + glimpse.elapsed < 1200) {
+    prove every glimpse in puzzle.glimpses {
+      glimpse.glowing
+        == (clock.face(clock.later(puzzle.start - 600, glimpse.elapsed)) & ~(dead | not_in_one))
+    } by {
+      spec time = clock.later(puzzle.start, glimpse.elapsed)
+      prove clock.later(puzzle.start - 600, glimpse.elapsed) == time - 600
+      clock.one_is_part_of_zero(time, not_in_one)
+    }
+
+    prove explains(puzzle.start - 600, dead | not_in_one, puzzle.glimpses)
+  }
+}
