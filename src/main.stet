@@ -1,28 +1,46 @@
 import cli
 import io
+import system
 import ./booklet { Plan }
 import ./booklet_pages
+import ./clock { Time }
 import ./key_sheet
 import ./maker { Level }
+import ./puzzle { Puzzle }
 import ./puzzle_sheet
 
 // Makes a puzzle about a motel clock with dead bars, as an SVG picture, or a booklet of them.
 data Options {
   seed: u64?,             // which puzzle to make, or a booklet's first (a random one if left out)
   level: Level?,          // how hard it is; if left out, a puzzle is medium and a booklet climbs
+  start: Start?,          // make this time the answer; give it again with --key
   key: Bool,              // draw the answer key instead of the puzzle
   out: cli.File?,         // save the picture here instead of printing it
   count: booklet.Count?,  // save N puzzles to --out, as one HTML file to print
 }
-  where seed is not none or not key, "--key needs the --seed that's printed on the puzzle",
+  where start is none or count is none, "--start makes one puzzle, so it can't go with --booklet",
+    seed is not none or not key, "--key needs the --seed that's printed on the puzzle",
     count is none or out is not none, "--booklet needs --out FILE"
 
 Options is cli.Cli {
   seed as "-s --seed N",
   level as "-l --level",
+  start as "--start HH:MM",
   key as "-k --key",
   out as "-o --out FILE",
   count as "--booklet N"
+}
+
+data Start { time: Time }
+
+Start is Shown {
+  fn text(self) -> Text { clock.format(@time) }
+}
+
+Start is FromText {
+  misfit = "must be a time from 00:00 to 23:59, written as HH:MM"
+
+  fn read(text: Str) -> Start? { Start { time: try clock.parse(text) } }
 }
 
 // A random seed is kept short, so that it's easy to copy from the sheet.
@@ -31,12 +49,20 @@ const random_seeds = 1_000_000
 fn main() -> u8 {
   options = cli.read<Options>("motel-clock") catch e { return cli.report(e) }
   seed = options.seed else u64(Random.below(random_seeds))
+  level = options.level else :medium
   out = options.out?.path()
   {
     if options.count is some(count) {
       save_booklet(Plan { count, seed, level: options.level }, options.key, out)
+    } else if options.start is some(start) {
+      puzzle =
+        maker.make_starting_at(start.time, seed, level) else return refuse(start, seed, level)
+
+      // The seed and level alone would make another key. The time itself would give the answer
+      // away.
+      write_page(puzzle, "{page_name(seed, level)} · chosen start", options.key, out)
     } else {
-      write_page(seed, options.level else :medium, options.key, out)
+      write_page(maker.make(seed, level), page_name(seed, level), options.key, out)
     }
   } catch e {
     return io.report(1, "motel-clock: {e}")
@@ -45,9 +71,25 @@ fn main() -> u8 {
   0
 }
 
-fn write_page(seed: u64, level: Level, is_key: Bool, out: Path?) {
-  puzzle = maker.make(seed, level)
-  name = "seed {seed} · {level.name}"
+// Says that no puzzle of this level has the start, and which levels to try instead.
+fn refuse(start: Start, seed: u64, level: Level) -> u8 {
+  others = Level.all.filter(other => {
+    other != level and maker.make_starting_at(start.time, seed, other) is not none
+  })
+
+  advice = if others.is_empty() {
+    "No other level has it either, so choose another time."
+  } else {
+    "Try {others.map(other => "--level {other.name}").join(" or ")}."
+  }
+
+  message = "--start {start} isn't the answer to any {level.name} puzzle. {advice}"
+  io.report(2, "motel-clock: {system.unquoted_line(message)}")
+}
+
+fn page_name(seed: u64, level: Level) -> Text { "seed {seed} · {level.name}" }
+
+fn write_page(puzzle: Puzzle, name: Str, is_key: Bool, out: Path?) {
   picture = if is_key {
     key_sheet.draw(puzzle, "Key · {name}")
   } else {

@@ -154,3 +154,87 @@ test "a crash or a failing disk never leaves half a booklet" with scenarios {
     check_all_or_nothing("--booklet 1 --seed 7 --out puzzles.html")
   })
 }
+
+fn answer_to(sheet: Str) -> Text {
+  [start] = reader.solve(reader.read_rows(sheet), reader.all_spots()) else panic("no one answer")
+  start.text()
+}
+
+fn saved(path: Str) -> Text { read_file(path) else panic("it wasn't saved") }
+
+test "the answer is the start that was chosen" with scenarios {
+  set_time_limit(120s)
+  (time, arguments) = each(
+    ("04:17", "--seed 7"),
+    ("00:00", "--seed 18446744073709551615 --level easy"),
+    ("09:11", "--level hard"),
+  )
+
+  with_tool(() => {
+    expect run_command("--start {time} {arguments} --out puzzle.svg") == CommandResult {}
+    expect answer_to(saved("puzzle.svg")) == time
+
+    // Every sheet's rules name the first and last times of the day.
+    expect not saved("puzzle.svg").replace("from 00:00 to 23:59", "").contains(time)
+  })
+}
+
+test "the same start, seed and level make the same puzzle, and its key" with scenarios {
+  set_time_limit(120s)
+  (arguments, level) = each(("-l easy", Level.easy), ("", Level.medium), ("-l hard", Level.hard))
+  puzzle = maker.make_starting_at(4 * 60 + 17, 7, level) else panic("it has a puzzle")
+  with_tool(() => {
+    expect run_command("--start 04:17 --seed 7 {arguments}").stdout
+      == puzzle_sheet.draw(puzzle, "Puzzle · seed 7 · {level.name} · chosen start")
+
+    expect run_command("--start 04:17 --seed 7 {arguments} --key --out key.svg") == CommandResult {}
+    expect saved("key.svg") == key_sheet.draw(puzzle, "Key · seed 7 · {level.name} · chosen start")
+    expect saved("key.svg").contains("The first look was at 04:17.")
+  })
+}
+
+test "a random puzzle with a chosen start names the seed that makes it again" with scenarios {
+  with_tool(() => {
+    sheet = run_command("--start 02:42 --level easy").stdout
+    seed = reader.between(sheet, "seed ", " ")
+    expect run_command("--start 02:42 --level easy --seed {seed}").stdout == sheet
+  })
+}
+
+test "a start in the wrong form, or with the wrong options, is refused" with scenarios {
+  (arguments, complaint) = each(
+    ("--start 24:00 --seed 7", "--start"),
+    ("--start 7:45 --seed 7", "--start"),
+    ("--start 0745 --seed 7 --out page", "--start"),
+    ("--start 07:60 --seed 7 --out page", "--start"),
+    ("--start -7:45 --seed 7 --out page", "--start"),
+    ("--start 04:17 --key", "--seed"),
+    ("--start 04:17 --booklet 3 --seed 7 --out page", "--start"),
+    ("--start 04:17 --booklet 3 --key", "--start"),
+  )
+
+  with_tool(() => {
+    refused = run_command(arguments)
+    expect refused.exit_code == 2 and refused.stdout == "" and refused.stderr.contains(complaint)
+    expect read_file("page") is none
+  })
+}
+
+test "a start that its level can't have is refused, with the levels that can" with scenarios {
+  set_time_limit(120s)
+  (time, level, advice) = each(
+    ("18:00", "easy", "Try --level medium or --level hard."),
+    ("15:45", "medium", "Try --level hard."),
+    ("12:00", "medium", "No other level has it either, so choose another time."),
+  )
+
+  with_tool(() => {
+    write_file("puzzle.svg", "last week's puzzle")
+    expect run_command("--start {time} --level {level} --out puzzle.svg") == CommandResult {
+      exit_code: 2,
+      stderr: "motel-clock: --start {time} isn't the answer to any {level} puzzle. {advice}\n",
+    }
+
+    expect read_file("puzzle.svg") == "last week's puzzle"
+  })
+}
