@@ -58,8 +58,7 @@ fn main() -> u8 {
       puzzle =
         maker.make_starting_at(start.time, seed, level) else return refuse(start, seed, level)
 
-      // The seed and level alone would make another key. The time itself would give the answer
-      // away.
+      // The seed and level alone would make another key, but the time would be a giveaway.
       write_page(puzzle, "{page_name(seed, level)} · chosen start", options.key, out)
     } else {
       write_page(maker.make(seed, level), page_name(seed, level), options.key, out)

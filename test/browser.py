@@ -6,8 +6,9 @@ import html, itertools, json, os, pathlib, re, shutil, subprocess, sys
 from types import SimpleNamespace
 
 # These pass midnight, have four minutes to try, roll over four times, have the longest caption, and
-# have a wait of three digits.
-PUZZLES = [(0, "easy"), (120, "medium"), (11, "hard"), (2 ** 64 - 1, "medium"), (1, "hard")]
+# have a wait of three digits. The last has a chosen start, which makes that caption longer still.
+PUZZLES = [(0, "easy"), (120, "medium"), (11, "hard"), (2 ** 64 - 1, "medium"), (1, "hard"),
+           (2 ** 64 - 1, "medium", "--start", "04:17")]
 DIGITS = "abcdef bc abdeg abcdg bcfg acdfg acdefg abc abcdefg abcdfg".split()
 SPOTS = list(itertools.product(range(4), "abcdefg"))
 
@@ -185,7 +186,7 @@ def check_key(key, start, sheet_rows, working, glows=glows, read_legend=read_leg
 
 
 def read_pages(pages, fonts):
-    for (seed, level), sheet, key in zip(PUZZLES, pages[::2], pages[1::2], strict=True):
+    for (seed, level, *_), sheet, key in zip(PUZZLES, pages[::2], pages[1::2], strict=True):
         print(f"reading seed {seed}, {level}, in {fonts}", file=sys.stderr)
         check_texts(sheet)
         check_texts(key)
@@ -202,8 +203,8 @@ def main():
     if not browser:
         skip("Chromium isn't installed")
 
-    commands = [[os.environ["PROGRAM"], "--seed", str(seed), "--level", level, *key]
-                for seed, level in PUZZLES for key in ([], ["--key"])]
+    commands = [[os.environ["PROGRAM"], "--seed", str(seed), "--level", level, *start, *key]
+                for seed, level, *start in PUZZLES for key in ([], ["--key"])]
     sources = [subprocess.check_output(command).decode() for command in commands]
     read_pages(render(browser, sources, os.environ), "this machine's fonts")
 
