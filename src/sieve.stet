@@ -41,16 +41,20 @@ data Part { faults: Bars, fitting: Fitting }
 pub fn faults_to_try(start: Time, moments: [Minutes], level: Level) -> List<Bars> {
   require moments.size <= most_pictures
 
+  if moments.all(elapsed => start % 60 + elapsed < 60) { return [] }
+
   spans = spans_that_carry_alike(moments)
   minute_halves = sift_minutes(start, moments, level, spans)
   if minute_halves.is_empty() { return [] }
 
+  // There can be thousands of each half, but the hour digits only have a few ways to fit.
   var found = List<Bars>()
-  for hours in sift_hours(start, moments, level, spans) {
+  for fitting, hour_halves in sift_hours(start, moments, level, spans)
+      .group_by(half => half.fitting) {
     for minutes in minute_halves {
-      if (hours.fitting.all & minutes.fitting.all) != 0 { continue }
-      rivals = hours.fitting.meet(minutes.fitting)
-      if not rivals.without[..moments.size].has(0) { found.push(hours.faults | minutes.faults) }
+      rivals = fitting.meet(minutes.fitting)
+      if rivals.all != 0 or rivals.without[..moments.size].has(0) { continue }
+      for hours in hour_halves { found.push(hours.faults | minutes.faults) }
     }
   }
 

@@ -41,6 +41,15 @@ test "it finds nothing if the hour never changes, or always begins with a 1" {
   expect faults_to_try(12 * 60 + 42, [0, 37, 48], :easy).is_empty()
 }
 
+// Here only some wrong minutes roll over, which is enough to rule them out.
+test "it finds nothing unless the true minute rolls over" {
+  for first in 3..=45 {
+    for last in first + 3..49 {
+      expect faults_to_try(20 * 60 + 11, [0, first, last], :easy).is_empty()
+    }
+  }
+}
+
 test "minutes that roll over in the same pictures share a span" {
   expect spans_that_carry_alike([0, 37, 48]).map(span => span.first) == [0, 12, 23]
   expect spans_that_carry_alike([0, 60, 70, 130]).map(span => span.first) == [0, 50]
