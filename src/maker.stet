@@ -81,7 +81,8 @@ pub fn make(seed: u64, level: Level) -> Puzzle uses nothing {
 
 // Makes a puzzle with this answer, or returns none if the level has no such puzzle. Blind tries, as
 // in `make`, would take hours for some times and never end for others. So this goes through all the
-// level's waits, in an order that the seed decides, and sifts the faults for each.
+// level's waits, in an order that the seed decides, and sifts the faults for each. A change to
+// that order, or to the sieve's, would part the puzzles that have been printed from their keys.
 pub fn make_starting_at(start: Time, seed: u64, level: Level) -> Puzzle? uses nothing {
   claim if result is some(puzzle) { puzzle.start == start }
   claim if result is some(puzzle) {

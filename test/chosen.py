@@ -17,7 +17,7 @@ IMPOSSIBLE = {
 
 HARDEST = {
     "easy": "00:26 08:20 13:30 18:32 18:33 20:20 23:28",
-    "medium": "01:20 17:11 17:12 17:22 17:25 17:26 17:28 20:20 21:22",
+    "medium": "01:20 17:11 17:12 17:22 17:25 17:26 17:28 19:30 20:20 21:22",
     "hard": "12:31 12:32 13:19 13:26 13:28 13:29 13:30 17:22",
 }
 
@@ -47,7 +47,7 @@ def check(start, level, seed):
     """Returns how many seconds the program took."""
     command = [os.environ["PROGRAM"], "--start", start, "--level", level, "--seed", str(seed)]
     began = time.monotonic()
-    # It takes a second or two. The limit leaves room for a slow or busy machine.
+    # It takes about a second at most. The limit leaves room for a slow or busy machine.
     run = subprocess.run(command, capture_output=True, text=True, timeout=30)
     took = time.monotonic() - began
     if is_impossible(start, level):

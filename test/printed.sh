@@ -3,14 +3,15 @@
 # waits and the bars count, so the rest of the page is free to change.
 set -eu
 
+# Takes a level, its checksum, and any other options.
 check() {
   for seed in $(seq 0 17) 999999 18446744073709551615; do
-    "$PROGRAM" --seed "$seed" --level "$1"
+    "$PROGRAM" --seed "$seed" --level "$1" ${3-}
   done > sheets
 
   found=$(grep -oE "class='(glowing|dark)'|>[0-9]+ minutes<" sheets | cksum)
   if [ "$found" != "$2" ]; then
-    echo "Some $1 seed now makes another puzzle: the checksum is $found, and was $2." >&2
+    echo "Some $1 seed now makes another puzzle${3+ with $3}: the checksum is $found, and was $2." >&2
     exit 1
   fi
 }
@@ -18,6 +19,9 @@ check() {
 check easy "2266158812 24799"
 check medium "1147450831 32287"
 check hard "617822425 31879"
+check easy "2321528383 24754" "--start 00:00"
+check medium "2605756767 32252" "--start 04:17"
+check hard "849799893 31745" "--start 18:45"
 
 # A booklet's keys are made again too, from its count, its seed and any level.
 "$PROGRAM" --booklet 24 --seed 7 --out puzzles.html > list
