@@ -48,7 +48,4 @@ proof fn differ_in_some_segment(place: Place, first: Bars, second: Bars) {
 pub proof fn one_is_part_of_zero(time: Time, bars: Bars) {
   require 600 <= time < 1200, bars == (shape(0) & ~shape(1)) << Place.hour_tens.shift
   claim face(time) == (face(time - 600) & ~bars)
-
-  prove (time - 600) % 60 == time % 60 and (time - 600) / 60 % 10 == time / 60 % 10
-  prove (time - 600) / 60 / 10 == 0 and time / 60 / 10 == 1
 }
