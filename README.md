@@ -24,6 +24,27 @@ puzzle. A wrong option exits with 2, and a failed save with 1.
 | medium | 4 | 59 minutes | 2 to 4 | the minutes |
 | hard | 4 | 150 minutes | 3 to 5 | the minutes, and the hour |
 
+## Choosing the answer
+
+    out/motel-clock --start 04:17 --seed 7 --out puzzle.svg
+    out/motel-clock --start 04:17 --seed 7 --key --out key.svg
+
+`--start HH:MM` makes a single puzzle whose first look is at that time. Another seed usually gives
+another puzzle with the same answer. The sheet says "chosen start" but not the time, so keep a note
+of it: the key needs the same `--start`, as well as the seed and level.
+
+Not every time can be the answer to a puzzle. A leading 1 could always be a 0 with dead bars, so a
+puzzle that starts at 10:00 or later has to go on until 20:00. For a few other times, no waits and
+dead bars keep all the level's rules. These are refused with exit code 2, whatever the seed, and the
+message names any levels that would work. Hard has the most answers, and no level has those that it
+lacks.
+
+| Level | Times that can't be the answer |
+|-|-|
+| easy | 10:00 to 18:32, 18:35, 18:38, 18:39, 18:50 to 18:52, 18:55, and 22 or 28 past any hour |
+| medium | 10:00 to 17:11, and 17:19 to 17:22 |
+| hard | 10:00 to 12:31, 12:40, 13:19, 13:29 and 13:30 |
+
 ## Making and printing a booklet
 
     out/motel-clock --booklet 12 --seed 7 --out puzzles.html
@@ -45,6 +66,7 @@ every page gives the options that make the keys, even if the seed was a random o
 - The same bars are dead in every picture, and every other bar shows the true time.
 - The time moves on by exactly the stated waits, as a clock ticks, including past midnight.
 - There are as many pictures as the level says, and each wait is from 3 minutes to its longest.
+- If the search was given a start, that's the puzzle's answer.
 
 **Checked for each puzzle as it's made, by checks that are proved** to let no bad one through:
 - No other starting time fits, whichever bars are supposed to be dead.
@@ -73,6 +95,10 @@ every page gives the options that make the keys, even if the seed was a random o
   among them, and never alone. The second hint counts just the looks before the hour first changes.
 - They aren't listed until the save has succeeded.
 
+**Proved,** of `--start`:
+- Just the texts from 00:00 to 23:59 are read as times, each as the time that it spells.
+- No puzzle has all its pictures between 10:00 and 19:59.
+
 **Where the proofs stop.** They take on trust which bars each time lights, and that the program's
 table of levels is the one above. They end at the look that's chosen for each bar and the words of
 each step, and at the numbers in each hint, and say nothing of how those are put on the page. Nor do
@@ -83,15 +109,18 @@ they show that the search for a puzzle, or for a booklet's next one, ever ends.
 - The pages. The tests read the SVG back by where each bar is drawn, solve it with a separate slow
   solver, and compare that with the key, its reasoning and its legend. They also check that the
   stylesheet's colors can be told apart.
-- What a reader sees. test/browser.py has Chromium draw five puzzles and their keys, solves each
+- What a reader sees. test/browser.py has Chromium draw six puzzles and their keys, solves each
   from the pixels, reads its key by the legend, and checks that no text is cut off. It does that
   again in DejaVu, a wide font that stands in for missing ones. It needs Chromium, and DejaVu for
   the second half, and is skipped without them.
 - That the sheet gives nothing away: two sheets differ only in their captions, their waits and which
   bars glow.
 - That a seed still makes the puzzle that was printed, in its waits and every bar, for 20 seeds at
-  each level. The compiler checks that the search and the drawing use no clock, file or outside
-  randomness.
+  each level, with and without `--start`. The compiler checks that the searches and the drawing use
+  no clock, file or outside randomness.
+- That the time given to `--start` reaches the search, and that just the times in the table are
+  refused. test/chosen.py tries the hardest ones, and solves each sheet. slow/every_start.py, which
+  is run by hand, does that for all 1,440 times at each level. The slowest take about a second.
 - A booklet's pages: that puzzle k and key k hold the single pages of one seed and level, how the
   hints are worded, and that two puzzle booklets differ only in their seeds, waits, glowing bars and
   hints. Also how the levels are shared out, and that a crash or a failing disk leaves no half file.
