@@ -4,7 +4,6 @@
 //
 // `maker.vet` has the last word, so a slip here can't let a bad puzzle through. It could lose a
 // good one, which is why the tests compare the two.
-import arrays
 import ./clock { Bar, Bars, Minutes, Place, Segment, Time, face, later }
 import ./maker { Level, most_minutes_to_try }
 
@@ -30,7 +29,9 @@ fn Fitting.meet(self, other: Fitting) -> Fitting {
 }
 
 fn Fitting.map(self, change: fn(Suspects) -> Suspects) -> Fitting {
-  Fitting { all: change(@all), without: arrays.map(@without, change) }
+  var changed = Fitting { all: change(@all), without: @without }
+  for edit suspects in changed.without { suspects = change(suspects) }
+  changed
 }
 
 // Some dead bars in one part of the clock, and the suspects that fit that part of the pictures.
@@ -48,9 +49,9 @@ pub fn faults_to_try(start: Time, moments: [Minutes], level: Level) -> List<Bars
   if minute_halves.is_empty() { return [] }
 
   // There can be thousands of each half, but the hour digits only have a few ways to fit.
+  groups = sift_hours(start, moments, level, spans).group_by(half => half.fitting)
   var found = List<Bars>()
-  for fitting, hour_halves in sift_hours(start, moments, level, spans)
-      .group_by(half => half.fitting) {
+  for fitting, hour_halves in groups {
     for minutes in minute_halves {
       rivals = fitting.meet(minutes.fitting)
       if rivals.all != 0 or rivals.without[..moments.size].has(0) { continue }
@@ -202,10 +203,9 @@ fn fitting_bar(bar: Bar, start: Time, moments: [Minutes], starts: [Time]) -> Fit
     agreeing[picture] = if lit[picture] { lighting } else { ~lighting }
   }
 
-  Fitting {
-    all: fitting_without(none, lit, agreeing),
-    without: arrays.filled_by(at => fitting_without(at, lit, agreeing)),
-  }
+  var without = [everyone; most_pictures]
+  for picture in 0..most_pictures { without[picture] = fitting_without(picture, lit, agreeing) }
+  Fitting { all: fitting_without(none, lit, agreeing), without }
 }
 
 fn fitting_without(left_out: Size?, lit: [Bool], agreeing: [Suspects]) -> Suspects {
