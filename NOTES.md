@@ -34,14 +34,9 @@
 - The key may show fewer dead bars in a digit than the level has, or none, since no picture calls
   for the rest.
 - Any wait is at least 3 minutes.
-- No puzzle both starts and ends between 10:00 and 19:59. A leading 1 could always be a 0 with dead
-  bars, so two starting times would fit.
 - `--start` takes two digits, a colon and two digits, from 00:00 to 23:59, and can't go with
   `--booklet`. Anything else exits with 2 and writes no page.
-- So does a time that no puzzle of the level has as its answer. That never depends on the seed, and
-  the message names any levels that do have one.
-- A page that's made with `--start` says "chosen start" after its seed and level, since those two
-  alone would make another puzzle's key. The puzzle sheet never gives the time.
+- A time that its level can't have writes no page either, and leaves any old file as it was.
 - A booklet's first puzzle has the booklet's seed. Each later place tries the seeds after the last
   one taken, in order and at its own level, and takes the first that keeps rule 8. After the largest
   seed comes 0.
