@@ -66,16 +66,19 @@ every page gives the options that make the keys, even if the seed was a random o
 - The same bars are dead in every picture, and every other bar shows the true time.
 - The time moves on by exactly the stated waits, as a clock ticks, including past midnight.
 - There are as many pictures as the level says, and each wait is from 3 minutes to its longest.
-- If the search was given a start, that's the puzzle's answer.
 
 **Checked for each puzzle as it's made, by checks that are proved** to let no bad one through:
 - No other starting time fits, whichever bars are supposed to be dead.
-- It needs the rollover. The minutes roll over, and the minute digits alone also fit a wrong minute,
-  at which a dead bar and an unlit one get mixed up. Every such minute carries into the hour
-  differently from the true one.
+- It needs the rollover. The hour changes between two pictures, and the minute digits alone also fit
+  a wrong minute, at which a dead bar and an unlit one get mixed up. Every such minute would change
+  the hour at the wrong point, which is what rules it out.
 - Without any one picture, a wrong starting time fits.
-- No digit is wholly dark, no two pictures are alike, and there are two to four minutes to try.
+- No digit is wholly dark, no two pictures are alike, and the minute digits leave two to four
+  starting minutes to try.
 - At hard, the hour digits alone fit a wrong hour.
+
+A wrong time "fits" if some dead bars would explain the pictures, however many that takes. A reader
+who knows how many a level allows can often find the minute by counting them, without the rollover.
 
 **Proved,** of what the key is given to draw:
 - It calls a bar dead, or working, only if every explanation of the pictures agrees. It says "can't
@@ -90,19 +93,22 @@ every page gives the options that make the keys, even if the seed was a random o
 - There are as many as were asked for, and each is the ordinary puzzle of its seed and level. The
   first has the booklet's seed, and all have any level that was asked for.
 - No two have the same answer, and no two half-hour puzzles are neighbours. A seed is only passed
-  over if its puzzle would break one of those rules.
+  over if its puzzle would break one of those rules. (In a half-hour puzzle, the minute digits also
+  allow a start that's 30 minutes from the true one.)
 - The first hint's minutes are just those that the minute digits allow, ascending. The true one is
-  among them, and never alone. The second hint counts just the looks before the hour first changes.
-- They aren't listed until the save has succeeded.
+  among them, and never alone. The second hint is right about when the hour first changes.
+- The list of puzzles isn't printed until the booklet has been saved.
 
 **Proved,** of `--start`:
-- Just the texts from 00:00 to 23:59 are read as times, each as the time that it spells.
-- No puzzle has all its pictures between 10:00 and 19:59.
+- Only HH:MM, from 00:00 to 23:59, is read as a time, and each is read correctly.
+- A puzzle that's made for a chosen time has that time as its answer. That you get a puzzle whenever
+  the level has one is only tested.
+- A time from 10:00 to 19:59 can only be the answer to a puzzle that goes on until 20:00 or later.
 
 **Where the proofs stop.** They take on trust which bars each time lights, and that the program's
-table of levels is the one above. They end at the look that's chosen for each bar and the words of
-each step, and at the numbers in each hint, and say nothing of how those are put on the page. Nor do
-they show that the search for a puzzle, or for a booklet's next one, ever ends.
+table of levels is the one above. They don't cover passing your options to the proved code, or
+drawing its results: the pictures, the waits, the key and the hints as they appear on the page. Nor
+do they show that the search for a puzzle, or for a booklet's next one, ever ends.
 
 **Only tested:**
 - Which bars each time lights, and how it's written, for all 1,440 times.
@@ -118,9 +124,10 @@ they show that the search for a puzzle, or for a booklet's next one, ever ends.
 - That a seed still makes the puzzle that was printed, in its waits and every bar, for 20 seeds at
   each level, with and without `--start`. The compiler checks that the searches and the drawing use
   no clock, file or outside randomness.
-- That the time given to `--start` reaches the search, and that just the times in the table are
-  refused. test/chosen.py tries the hardest ones, and solves each sheet. slow/every_start.py, which
-  is run by hand, does that for all 1,440 times at each level. The slowest take about a second.
+- That the time given to `--start` reaches the search, and that just the times listed under
+  "Choosing the answer" are refused. test/chosen.py tries the hardest ones, and solves each sheet.
+  slow/every_start.py, which is run by hand, does that for all 1,440 times at each level. The
+  slowest take about a second.
 - A booklet's pages: that puzzle k and key k hold the single pages of one seed and level, how the
   hints are worded, and that two puzzle booklets differ only in their seeds, waits, glowing bars and
   hints. Also how the levels are shared out, and that a crash or a failing disk leaves no half file.
