@@ -37,3 +37,42 @@ These follow the rules in NOTES.md or README.md, but could hurt a user.
    17:12, 17:14, 17:25 and 17:28 at medium, 00:26 at easy, 12:32 at hard, and some others.
 5. **Booklets from nearby seeds are nearly the same.** `--booklet 12` with seeds 7 and 8 differs only
    in puzzle 1, so a setter who adds one to the seed for next week's booklet repeats 11 puzzles.
+
+## 2027-01-09, a second look
+
+**No bug found.** The five points above are still open.
+
+### What I tried
+- The release build, with 3,000 ordinary puzzles at each level and every `--start` at one seed. Each
+  had just one answer, by a solver of my own, and the slowest took 1.1 s. Then I looked in them for
+  ways to guess: an undamaged picture, no dead bar to find, the fewest dead bars, and the true
+  minute's place in hint 1. Each has a dead bar to find, and the place gives little or nothing away.
+- 7,000 more easy seeds and 28,200 easy runs with `--start`, for an undamaged first picture.
+- 80 runs with no seed, each made again from the seed in its caption. 48 pages from both builds, and
+  on one core with another locale and time zone. All matched byte for byte.
+- 100 booklets of 24 medium puzzles, the slowest kind. Half took over the quarter of a minute that
+  README.md gives. The slowest, from seed 96095, takes 25 s on an idle machine.
+- Output that's full, closed or sent to the `--out` file itself. File names of 255 bytes, or not in
+  UTF-8. Saving over a private file, and Ctrl-C during a booklet. No file was left half written. If a
+  booklet's list can't be printed, the booklet is saved, and the run exits with 101 and says why.
+- Options with one dash, or run together. Printing single pages from Chromium.
+
+### For the owner to decide
+6. **Now and then, the first picture simply shows the answer.** With `--seed 887 --level easy` it
+   reads 21:17, with no bar missing, and that's the answer. So it does for the lock code in
+   `--start 21:11 --seed 209 --level easy`. A team that tries what it sees gets in at once. I don't
+   call it a bug, since the reader can't know that the picture is whole: 21:37 looks the same until
+   the rollover rules it out, and easy seed 1521 reads a whole 23:14 at 23:48. But it sits badly
+   with "the sheet gives nothing away". It happened in 2 of 10,000 ordinary easy puzzles, in 15 of
+   3,000 for easy 21:11, and in none at medium or hard. Ruling it out would change those seeds'
+   puzzles, which rule 7 forbids.
+7. **Hint 2 often doesn't help to choose among hint 1's minutes.** `--booklet 1 --seed 0 --level hard`
+   says "Try :08, :48." and "The hour first changes between looks 1 and 2." The first wait is 54
+   minutes, so that's true of both, and the reader knew it already. It ruled out no minute in 83% of
+   hard puzzles, 40% of medium and 6% of easy ones. In those, a later rollover settles it.
+8. **The likeliest guess at the minute is usually right.** Of the minutes that the minute digits
+   allow, the one that needs the fewest dead bars was the true one in 76% of easy puzzles, 70% of
+   medium and 68% of hard ones. Unlike point 2, this takes no knowledge of the levels' limits.
+9. **A long key takes two sheets.** Chromium prints `--seed 8 --level hard --key`, which has three
+   minutes to try, on two sheets of Letter. About one hard puzzle in nine has three or four. Only a
+   booklet's pages are promised to fit, and `--booklet 1` gets round it.
