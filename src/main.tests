@@ -238,3 +238,33 @@ test "a start that its level can't have is refused, with the levels that can" wi
     expect read_file("puzzle.svg") == "last week's puzzle"
   })
 }
+
+// For each picture, whether it shows its true time with no bar missing.
+fn whole_pictures(sheet: Str) -> List<Bool> {
+  rows = reader.read_rows(sheet)
+  [start] = reader.solve(rows, reader.all_spots()) else panic("no one answer")
+  times = reader.readings(start, rows)
+  List.filled_by(rows.size, at => {
+    reader.all_spots().all(spot => rows[at].glows(spot) == times[at].lights(spot))
+  })
+}
+
+test "the first picture lacks a bar of the answer, and the key gives that answer" with scenarios {
+  set_time_limit(120s)
+  arguments = each("--seed 887", "--seed 3240", "--start 21:11 --seed 209")
+  with_tool(() => {
+    expect run_command("{arguments} --level easy --out puzzle.svg") == CommandResult {}
+    expect not whole_pictures(saved("puzzle.svg"))[0]
+
+    answer = answer_to(saved("puzzle.svg"))
+    if arguments.contains("--start") { expect answer == "21:11" }
+    key = run_command("{arguments} --level easy --key").stdout
+    expect key.contains("The first look was at {answer}.")
+  })
+}
+
+test "a later picture may be whole" with scenarios {
+  with_tool(() => {
+    expect whole_pictures(run_command("--seed 1215 --level easy").stdout) == [false, false, true]
+  })
+}
