@@ -20,6 +20,9 @@ pub type Puzzle {
   claim @glimpses.size >= 2 and @glimpses[0].elapsed == 0
   claim every at in 1..@glimpses.size { @glimpses[at - 1].elapsed < @glimpses[at].elapsed }
 
+  // The first picture lacks a bar of the answer, so it can't simply be read off.
+  claim any bar: Bar { bar.is_in(face(@start)) and not bar.is_in(@glimpses[0].glowing) }
+
   claim rollover.needs_rollover(@start, @glimpses)
 
 // Returns none unless looking at this clock at these moments makes a puzzle.
