@@ -16,12 +16,13 @@
    digits alone also fit a wrong time, at which I'd mix up dead bars and unlit ones.
 6. The puzzle sheet gives nothing away: a dead bar looks just like an unlit one.
 7. A puzzle's seed and level, with its `--start` if it had one, always give me the same puzzle, and
-   the key that belongs to it.
+   the key that belongs to it. README.md gives the one exception, which was made for rule 12.
 8. No two puzzles in a booklet have the same answer, and no two half-hour puzzles are neighbours.
 9. Key number k belongs to puzzle number k, and both match the single pages of that seed and level.
 10. Every hint is true, and the hints are the only part of any answer in a puzzle booklet, even
     unseen in its source.
 11. When I get a puzzle with `--start`, its answer is the time that I gave.
+12. The first picture never shows the answer with no bar missing.
 
 ## Other rules that a user would notice
 - The clock is a 24-hour one, from 00:00 to 23:59, with a leading zero.

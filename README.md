@@ -24,6 +24,13 @@ puzzle. A wrong option exits with 2, and a failed save with 1.
 | medium | 4 | 59 minutes | 2 to 4 | the minutes |
 | hard | 4 | 150 minutes | 3 to 5 | the minutes, and the hour |
 
+The first picture always lacks at least one bar of the answer, though a later one may be whole.
+
+The same options always make the same puzzle, with one exception. Earlier versions could show the
+answer whole in the first picture, as for `--seed 887 --level easy`. Just those few options now make
+another puzzle, with its own key, and a booklet that tries such a seed goes by the new puzzle. So
+print such a sheet or booklet again before you use a new key with it.
+
 ## Choosing the answer
 
     out/motel-clock --start 04:17 --seed 7 --out puzzle.svg
@@ -69,6 +76,7 @@ every page gives the options that make the keys, even if the seed was a random o
 
 **Checked for each puzzle as it's made, by checks that are proved** to let no bad one through:
 - No other starting time fits, whichever bars are supposed to be dead.
+- The first picture lacks at least one bar of the true starting time.
 - It needs the rollover. The hour changes between two pictures, and the minute digits alone also fit
   a wrong minute, at which a dead bar and an unlit one get mixed up. Every such minute would change
   the hour at the wrong point, which is what rules it out.

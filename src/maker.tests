@@ -15,6 +15,11 @@ test "a seed and a level always make the same bars glow" {
   expect pictures(1, :hard) == ["ae abe acd cg", "ae abc c c", "ae bc c cg", "ae abc c cg"]
 }
 
+test "a seed that passes over a whole first picture always makes the same puzzle too" {
+  expect summary(make(887, :easy)) == "02:17 [0, 28, 58]"
+  expect summary(make(3240, :easy)) == "00:14 [0, 17, 57]"
+}
+
 fn summary(puzzle: Puzzle) -> Text {
   "{clock.format(puzzle.start)} {puzzle.glimpses.map(glimpse => glimpse.elapsed)}"
 }

@@ -21,7 +21,9 @@ pub type Puzzle {
   claim every at in 1..@glimpses.size { @glimpses[at - 1].elapsed < @glimpses[at].elapsed }
 
   // The first picture lacks a bar of the answer, so it can't simply be read off.
-  claim any bar: Bar { bar.is_in(face(@start)) and not bar.is_in(@glimpses[0].glowing) }
+  claim any bar: Bar {
+    bar.is_in(face(@start)) and not bar.is_in(@glimpses[0].glowing)
+  }
 
   claim rollover.needs_rollover(@start, @glimpses)
 
@@ -37,8 +39,11 @@ pub fn Puzzle.of(start: Time, faults: Bars, moments: [Minutes]) -> Puzzle? {
   }
 
   glimpses = watch(start, faults, moments)
+  if glimpses[0].missing(start) == 0 { return none }
   if not rollover.is_needed(start, glimpses) { return none }
   if fitting_starts(glimpses) != [start] { return none }
+
+  proof clock.lacks_some_bar(start, glimpses[0].glowing)
   Puzzle { start, glimpses, faults }
 }
 

@@ -33,6 +33,20 @@ test "pictures that don't need the rollover are refused" {
   expect Puzzle.of(start, 0, [0, 1, 12]) is none
 }
 
+test "pictures whose first shows the answer with no bar missing are refused" {
+  // The 1 of the minutes' tens lights none of these bars.
+  whole = 21 * 60 + 11
+  unlit =
+    minute_tens(:upper_left).mask() | minute_tens(:middle).mask() | minute_tens(:lower_left).mask()
+  glimpses = watch(whole, unlit, [0, 33, 52])
+  expect rollover.is_needed(whole, glimpses) and fitting_starts(glimpses) == [whole]
+  expect Puzzle.of(whole, unlit, [0, 33, 52]) is none
+
+  // One missing bar is enough, even in the hour.
+  top = Bar { place: :hour_tens, segment: :top }.mask()
+  expect Puzzle.of(whole, unlit | top, [0, 33, 52]) is not none
+}
+
 test "moments that are missing, tied, out of order or late to start are refused" {
   expect Puzzle.of(start, faults, []) is none
   expect Puzzle.of(start, faults, [0]) is none

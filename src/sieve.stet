@@ -38,7 +38,8 @@ fn Fitting.map(self, change: fn(Suspects) -> Suspects) -> Fitting {
 data Part { faults: Bars, fitting: Fitting }
 
 // Every set of faults that the level allows and `maker.vet` accepts, and a few that it refuses
-// since two pictures look the same.
+// since two pictures look the same or the first is whole. Leaving those out would change how the
+// rest are shuffled, and so which puzzle a seed makes.
 pub fn faults_to_try(start: Time, moments: [Minutes], level: Level) -> List<Bars> {
   require moments.size <= most_pictures
 

@@ -12,7 +12,7 @@ test "it finds the faults of any ordinary puzzle" {
 }
 
 // Hardly any faults make a puzzle, so this changes one digit of some that do, in every way.
-test "it keeps just the faults that pass vetting, apart from repeated pictures" {
+test "it keeps just the faults that pass vetting, apart from repeated or whole first pictures" {
   set_time_limit(120s)
   level = each(Level.all)
   puzzle = maker.make(u64(each(0..4)), level)
@@ -25,7 +25,9 @@ test "it keeps just the faults that pass vetting, apart from repeated pictures" 
         faults = (near & ~(0b1111111 << place.shift)) | (Bars(dead) << place.shift)
         is_allowed = level.fewest_dead <= dead.count_ones() <= level.most_dead
         is_good = is_allowed and maker.vet(puzzle.start, faults, moments, level) is not none
-        expect is_good == (found.has(faults) and not repeats(puzzle.start, faults, moments))
+        is_left_to_vet =
+          repeats(puzzle.start, faults, moments) or (face(puzzle.start) & faults) == 0
+        expect is_good == (found.has(faults) and not is_left_to_vet)
       }
     }
   }

@@ -20,6 +20,7 @@ check easy "2266158812 24799"
 check medium "1147450831 32287"
 check hard "617822425 31879"
 check easy "2321528383 24754" "--start 00:00"
+check easy "2746456087 24196" "--start 21:11"  # Here the sieve offers whole first pictures.
 check medium "2605756767 32252" "--start 04:17"
 check hard "849799893 31745" "--start 18:45"
 

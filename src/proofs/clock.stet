@@ -32,6 +32,25 @@ pub proof fn differ_in_some_bar(first: Bars, second: Bars) {
   differ_in_some_segment(:minute_ones, first, second)
 }
 
+// A face has no bits but those of its 28 bars.
+pub proof fn lacks_some_bar(time: Time, glowing: Bars) {
+  require (face(time) & ~glowing) != 0
+  claim any bar: Bar { bar.is_in(face(time)) and not bar.is_in(glowing) }
+
+  face_is_its_halves(time)
+  spec missing = face(time) & ~glowing
+  spec place =
+    Place.all.first_where(place => (missing & (0b1111111 << place.shift)) != 0) else :hour_tens
+  prove (missing & (0b1111111 << place.shift)) != 0
+  differ_in_some_segment(place, missing, 0)
+  prove any bar: Bar { bar.is_in(missing) }
+  prove every bar: Bar {
+    bar.is_in(missing) == (bar.is_in(face(time)) and not bar.is_in(glowing))
+  } by {
+    is_one_bit(bar, face(time), glowing)
+  }
+}
+
 proof fn differ_in_some_segment(place: Place, first: Bars, second: Bars) {
   claim if ((first ^ second) & (0b1111111 << place.shift)) != 0 {
     any bar: Bar { bar.place == place and bar.is_in(first) != bar.is_in(second) }
