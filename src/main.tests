@@ -268,3 +268,26 @@ test "a later picture may be whole" with scenarios {
     expect whole_pictures(run_command("--seed 1215 --level easy").stdout) == [false, false, true]
   })
 }
+
+test "hint 2 counts the hour's changes up to the first look where that helps" with scenarios {
+  set_time_limit(120s)
+  (arguments, expected) = each(
+    (
+      "--booklet 4 --seed 0 --level hard",
+      "By look 4, the hour has changed 4 times.|By look 3, the hour has changed 3 times.|"
+        + "By look 2, the hour has changed twice.|By look 2, the hour has changed twice.",
+    ),
+    (
+      "--booklet 3 --seed 27",
+      "By look 2, the hour has not changed.|By look 3, the hour has not changed.|"
+        + "By look 2, the hour has changed once.",
+    ),
+  )
+
+  with_tool(() => {
+    expect run_command("{arguments} --out puzzles.html").exit_code == 0
+    last_page = reader.read_pages(saved("puzzles.html")).last() else panic("it has no page")
+    expect reader.read_texts(last_page).filter(text => text.contains(" hour ")).join("|")
+      == expected
+  })
+}
