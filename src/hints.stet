@@ -18,6 +18,14 @@ pub fn minutes_to_try(puzzle: Puzzle) -> List<Time> {
   rollover.fitting_minutes(puzzle.glimpses)
 }
 
+// How often the hour has changed by this look, if the first was at this time. Looks count from 1,
+// and midnight is a change like any other.
+spec fn changes_by(look: Int, start: Time, puzzle: Puzzle) -> Int {
+  require 1 <= look <= puzzle.glimpses.size
+
+  (start + puzzle.glimpses[look - 1].elapsed) / 60 - start / 60
+}
+
 // The second hint: how many looks there are before the true hour first changes.
 pub fn looks_in_first_hour(puzzle: Puzzle) -> Size {
   claim 1 <= result < puzzle.glimpses.size
@@ -25,6 +33,11 @@ pub fn looks_in_first_hour(puzzle: Puzzle) -> Size {
 
   // The next look is at or after the start of the next hour.
   claim puzzle.glimpses[result].elapsed >= 60 - puzzle.start % 60
+
+  // It rules out one of the first hint's minutes, which changes the hour sooner or later than that.
+  claim any minute in minutes_to_try(puzzle) {
+    changes_by(result, minute, puzzle) != 0 or changes_by(result + 1, minute, puzzle) == 0
+  }
 
   puzzle.glimpses.find_where(glimpse => rollover.rollovers(puzzle.start, glimpse) > 0)
     else panic("the minutes roll over in every puzzle")
