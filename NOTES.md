@@ -23,6 +23,7 @@
     unseen in its source.
 11. When I get a puzzle with `--start`, its answer is the time that I gave.
 12. The first picture never shows the answer with no bar missing.
+13. Hint 2 always rules out at least one of hint 1's minutes.
 
 ## Other rules that a user would notice
 - The clock is a 24-hour one, from 00:00 to 23:59, with a leading zero.
@@ -45,6 +46,7 @@
   one.
 - When a booklet climbs through the levels, one puzzle left over goes to easy, and a second to
   medium.
+- Hint 2 says that the hour "has not changed", or "has changed" "once", "twice", "3 times" and so on.
 - Every page of a booklet gives the booklet's seed, count and any level asked for.
 - Each page of a booklet takes exactly one sheet of A4 or Letter, in black and grey on white. Glowing
   bars are solid black, and dark ones are faint outlines. A key's four kinds of bar differ by pattern

@@ -67,6 +67,10 @@ is black and grey for the photocopier. Turn off the browser's headers and footer
 them. The puzzles end with a page of hints, in two columns so that one can be covered. The foot of
 every page gives the options that make the keys, even if the seed was a random one.
 
+Hint 1 lists the starting minutes that the minute digits allow. Hint 2 says how often the hour has
+changed since the first look, as in "By look 4, the hour has changed 4 times." It takes the earliest
+look at which hint 1's minutes wouldn't all give the same count. Midnight is a change like any other.
+
 ## How far to trust it
 
 **Proved,** of every puzzle that's handed to the drawing code:
@@ -104,7 +108,9 @@ who knows how many a level allows can often find the minute by counting them, wi
   over if its puzzle would break one of those rules. (In a half-hour puzzle, the minute digits also
   allow a start that's 30 minutes from the true one.)
 - The first hint's minutes are just those that the minute digits allow, ascending. The true one is
-  among them, and never alone. The second hint is right about when the hour first changes.
+  among them, and never alone.
+- Every puzzle has a second hint. Its count of the hour's changes is true, and rules out at least one
+  of the first hint's minutes. No earlier look's count would rule out any.
 - The list of puzzles isn't printed until the booklet has been saved.
 
 **Proved,** of `--start`:

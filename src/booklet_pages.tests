@@ -33,7 +33,7 @@ test "only the puzzle booklet has hints, on its last page and each by its puzzle
     expect rows.contains("|{at + 1}|{hints.first(entry.puzzle)}|{hints.second(entry.puzzle)}|")
   }
 
-  for words in [">Try :", ">The hour first changes"] {
+  for words in [">Try :", ">By look "] {
     expect source.count(words) == 3 and not keys(climbing, entries).contains(words)
   }
 }

@@ -1,7 +1,7 @@
 // Two hints for a reader who is stuck.
 import ./clock { Time, minute_bars }
-import ./puzzle { Puzzle }
-import ./rollover { fits_part }
+import ./puzzle { Puzzle, only_the_carry_settles_it }
+import ./rollover { fits_part, rollovers }
 
 // The first hint. Its minutes are in order, so that nothing marks the true one.
 pub fn minutes_to_try(puzzle: Puzzle) -> List<Time> {
@@ -26,21 +26,41 @@ spec fn changes_by(look: Int, start: Time, puzzle: Puzzle) -> Int {
   (start + puzzle.glimpses[look - 1].elapsed) / 60 - start / 60
 }
 
-// The second hint: how many looks there are before the true hour first changes.
-pub fn looks_in_first_hour(puzzle: Puzzle) -> Size {
-  claim 1 <= result < puzzle.glimpses.size
-  claim every at in 0..result { puzzle.time(at) / 60 == puzzle.start / 60 }
+// By this look, the hour has changed `count` times.
+data Changes { look: Int, count: Int }
 
-  // The next look is at or after the start of the next hour.
-  claim puzzle.glimpses[result].elapsed >= 60 - puzzle.start % 60
+// The second hint: the true count, at the first look where the first hint's minutes differ in it.
+fn telling_changes(puzzle: Puzzle) -> Changes {
+  // Every puzzle has such a look.
+  claim never panics
+  claim 2 <= result.look <= puzzle.glimpses.size
 
-  // It rules out one of the first hint's minutes, which changes the hour sooner or later than that.
+  // It's true.
+  claim result.count == changes_by(result.look, puzzle.start, puzzle)
+  claim puzzle.time(result.look - 1) / 60 == (puzzle.start / 60 + result.count) % 24
+
+  // It rules out one of the first hint's minutes, and no earlier look would.
   claim any minute in minutes_to_try(puzzle) {
-    changes_by(result, minute, puzzle) != 0 or changes_by(result + 1, minute, puzzle) == 0
+    changes_by(result.look, minute, puzzle) != result.count
   }
 
-  puzzle.glimpses.find_where(glimpse => rollover.rollovers(puzzle.start, glimpse) > 0)
-    else panic("the minutes roll over in every puzzle")
+  claim every look in 1..result.look {
+    every minute in minutes_to_try(puzzle) {
+      changes_by(look, minute, puzzle) == changes_by(look, puzzle.start, puzzle)
+    }
+  }
+
+  minutes = minutes_to_try(puzzle)
+  spec wrong = if minutes[0] == puzzle.start % 60 { minutes[1] } else { minutes[0] }
+  proof only_the_carry_settles_it(puzzle, wrong)
+  for at, glimpse in puzzle.glimpses {
+    count = rollovers(puzzle.start, glimpse)
+    if minutes.any(minute => rollovers(minute, glimpse) != count) {
+      return Changes { look: at + 1, count }
+    }
+  }
+
+  panic("only the carry into the hour can rule out a wrong minute, and every puzzle has one")
 }
 
 pub fn first(puzzle: Puzzle) -> Text {
@@ -49,6 +69,13 @@ pub fn first(puzzle: Puzzle) -> Text {
 }
 
 pub fn second(puzzle: Puzzle) -> Text {
-  looks = looks_in_first_hour(puzzle)
-  "The hour first changes between looks {looks} and {looks + 1}."
+  Changes { look, count } = telling_changes(puzzle)
+  changed = match count {
+    0 => "not changed"
+    1 => "changed once"
+    2 => "changed twice"
+    else => "changed {count} times"
+  }
+
+  "By look {look}, the hour has {changed}."
 }

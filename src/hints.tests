@@ -1,30 +1,42 @@
 import ./maker { Level }
 import ./puzzle_sheet
-import ./reader { all_spots, read_rows, solve }
+import ./reader { Reading, Row, all_spots, read_rows, solve }
+
+// How often the hour has changed by each look. No puzzle lasts as long as a day.
+fn count_changes(start: Reading, rows: [Row]) -> List<Int> {
+  reader.readings(start, rows).map(time => (time.hour - start.hour).floor_mod(24))
+}
+
+fn check_hints(puzzle: Puzzle) {
+  rows = read_rows(puzzle_sheet.draw(puzzle, ""))
+
+  tries = solve(rows, all_spots().filter(spot => spot.digit >= 2)).filter(start => start.hour == 0)
+  expect first(puzzle) == "Try {tries.map(start => ":{start.minute.zero_pad(2)}").join(", ")}."
+
+  [start] = solve(rows, all_spots()) else panic("there should be just one answer")
+  counts = tries.map(tried => count_changes(tried, rows))
+  at = List
+      .filled_by(rows.size, at => Set.of(counts.map(count => count[at])).size)
+      .find_where(kinds => kinds > 1)
+    else panic("no look tells the minutes apart")
+  count = count_changes(start, rows)[at]
+  words = ["not changed", "changed once", "changed twice"].get(count) else "changed {count} times"
+  expect second(puzzle) == "By look {at + 1}, the hour has {words}."
+}
 
 test "the hints are word for word what a reader works out from the sheet" {
   set_time_limit(120s)
-  puzzle = maker.make(each(0, 1, 7, 8), each(Level.all))
-  rows = read_rows(puzzle_sheet.draw(puzzle, ""))
-
-  minutes = solve(rows, all_spots().filter(spot => spot.digit >= 2))
-    .filter(start => start.hour == 0)
-    .map(start => ":{start.minute.zero_pad(2)}")
-  expect first(puzzle) == "Try {minutes.join(", ")}."
-
-  [start] = solve(rows, all_spots()) else panic("there should be just one answer")
-  same_hour = reader.readings(start, rows).count(time => time.hour == start.hour)
-  expect second(puzzle) == "The hour first changes between looks {same_hour} and {same_hour + 1}."
+  check_hints(maker.make(each(0, 1, 7, 8), each(Level.all)))
 }
 
 test "a hint can have four minutes to try, with the true one first" {
   puzzle = maker.make(178, :hard)
   expect clock.format(puzzle.start) == "09:53"
   expect first(puzzle) == "Try :53, :56, :58, :59."
-  expect second(puzzle) == "The hour first changes between looks 1 and 2."
+  check_hints(puzzle)
 }
 
 test "a look on the stroke of midnight is in a new hour" {
   puzzle = Puzzle.of(23 * 60 + 48, 0b1011111 << 7, [0, 1, 12]) else panic("it should make a puzzle")
-  expect second(puzzle) == "The hour first changes between looks 2 and 3."
+  expect second(puzzle) == "By look 3, the hour has changed once."
 }

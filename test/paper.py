@@ -76,13 +76,20 @@ def allowed_minutes(rows, working):
                    for row in rows)]
 
 
+def hour_changes(start, elapsed):
+    return sum((start + tick) % 60 == 0 for tick in range(1, elapsed + 1))
+
+
 def check_hints(hints, number, start, rows, working):
     [label] = texts(hints, f"{number}$")
     row = sorted((text for text in hints.texts if abs(text.y - label.y) < 8), key=lambda t: t.x)
-    minutes = ", ".join(f":{minute:02}" for minute in allowed_minutes(rows, working))
-    looks = sum((start + look.elapsed) // 60 == start // 60 for look in rows)
+    allowed = allowed_minutes(rows, working)
+    minutes = ", ".join(f":{minute:02}" for minute in allowed)
+    look, count = next((look, hour_changes(start, seen.elapsed)) for look, seen in enumerate(rows, 1)
+                       if len({hour_changes(minute, seen.elapsed) for minute in allowed}) > 1)
+    changed = {0: "not changed", 1: "changed once", 2: "changed twice"}.get(count, f"changed {count} times")
     assert [text.words for text in row[1:]] == [
-        f"Try {minutes}.", f"The hour first changes between looks {looks} and {looks + 1}."]
+        f"Try {minutes}.", f"By look {look}, the hour has {changed}."]
 
 
 def read_booklet(listed, sheets, hints, keys):
@@ -103,7 +110,7 @@ def read_booklet(listed, sheets, hints, keys):
 
     assert len(set(starts)) == len(starts), "an answer is repeated"
     assert (True, True) not in zip(half_hours, half_hours[1:]), "half-hour puzzles are neighbours"
-    firsts, seconds = texts(hints, "Try :"), texts(hints, "The hour first")
+    firsts, seconds = texts(hints, "Try :"), texts(hints, "By look")
     assert max(t.right for t in firsts) + 20 < min(t.left for t in seconds), "can't cover a column"
 
 
