@@ -74,21 +74,29 @@ test "a file that can't be saved is reported" with scenarios {
   })
 }
 
-test "it saves a booklet or its keys, and lists the puzzles" with scenarios {
+test "it saves a booklet or its keys, and lists the puzzles and the next seed" with scenarios {
   set_time_limit(120s)
-  (arguments, list) = each(
+  (arguments, puzzles, next) = each(
     (
       "--booklet 5 --seed 7",
       "1 easy seed 7\n2 easy seed 10\n3 medium seed 11\n4 medium seed 19\n5 hard seed 20\n",
+      21,
     ),
-    ("--booklet 3 --seed 171", "1 easy seed 171\n2 medium seed 173\n3 hard seed 175\n"),
+    ("--booklet 3 --seed 171", "1 easy seed 171\n2 medium seed 173\n3 hard seed 175\n", 176),
     (
       "--booklet 3 --seed 18446744073709551615 --level easy",
       "1 easy seed 18446744073709551615\n2 easy seed 3\n3 easy seed 4\n",
+      5,
     ),
-    ("--booklet 2 --seed 178 --level hard", "1 hard seed 178\n2 hard seed 179\n"),
+    ("--booklet 2 --seed 178 --level hard", "1 hard seed 178\n2 hard seed 179\n", 180),
+    (
+      "--booklet 1 --seed 18446744073709551615 --level easy",
+      "1 easy seed 18446744073709551615\n",
+      0,
+    ),
   )
 
+  list = "{puzzles}next booklet: --seed {next}\n"
   with_tool(() => {
     expect run_command("{arguments} --out puzzles.html") == CommandResult { stdout: list }
     expect run_command("{arguments} --key --out keys.html") == CommandResult { stdout: list }

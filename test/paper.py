@@ -16,12 +16,14 @@ PAPERS = {"A4": (595, 842), "Letter": (612, 792)}
 
 
 def make(options):
-    """Returns the list that's printed, the puzzle booklet and the key booklet."""
+    """Returns the puzzles that are listed, the puzzle booklet and the key booklet."""
     command = [os.environ["PROGRAM"], "--booklet", *options.split(), "--out", "booklet.html"]
     listed = subprocess.check_output(command, text=True)
     puzzles = pathlib.Path("booklet.html").read_text()
     assert subprocess.check_output([*command, "--key"], text=True) == listed
-    return listed.splitlines(), puzzles, pathlib.Path("booklet.html").read_text()
+    *lines, last = listed.splitlines()
+    assert last == f"next booklet: --seed {(int(lines[-1].split()[-1]) + 1) % 2 ** 64}", last
+    return lines, puzzles, pathlib.Path("booklet.html").read_text()
 
 
 def check_sheets(browser, env, booklet, count):
