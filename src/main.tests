@@ -103,6 +103,26 @@ test "it saves a booklet or its keys, and lists the puzzles and the next seed" w
   })
 }
 
+type FewPuzzles = Int where 1 <= it <= 3
+
+// The level and seed of each puzzle in a booklet's list.
+fn listed_puzzles(list: Str) -> List<Text> {
+  list.lines().filter(line => line[0].is_digit()).map(line => "{line.cut(' ').1 else ""}")
+}
+
+test "a setter who follows the list gets fresh puzzles" (seed: u64, count: FewPuzzles)
+    with scenarios {
+  set_time_limit(120s)
+  command = "--booklet {count} --level easy --out puzzles.html"
+  with_tool(() => {
+    this_week = run_command("{command} --seed {seed}").stdout
+    expect this_week.contains("\nnext booklet: ")
+
+    next_week = run_command("{command} {reader.between(this_week, "next booklet: ", "\n")}").stdout
+    expect Set.of(listed_puzzles(this_week + next_week)).size == 2 * count
+  })
+}
+
 test "it saves the booklet of the count, seed and level that it was asked for" with scenarios {
   set_time_limit(120s)
   (arguments, level) = each(("", none), ("-l medium", some(Level.medium)))
