@@ -62,6 +62,11 @@ Each saves one HTML file, and lists its puzzles in lines such as `3 medium seed 
 one. Seeds are passed over so that no answer repeats and no two half-hour puzzles are neighbours.
 Most medium puzzles are of that kind, so 24 medium ones can take a quarter of a minute.
 
+Booklets from nearby seeds share puzzles: `--booklet 12` has 11 of the same with seeds 7 and 8. To
+get fresh ones, use the seed in the list's last line, such as `next booklet: --seed 27`. That's the
+seed after the last puzzle's, or 0 after the largest. An answer can still come up again in a later
+booklet.
+
 Open each file in a browser and print it, upright on A4 or Letter. Every page takes one sheet, and
 is black and grey for the photocopier. Turn off the browser's headers and footers if you don't want
 them. The puzzles end with a page of hints, in two columns so that one can be covered. The foot of
@@ -145,6 +150,7 @@ do they show that the search for a puzzle, or for a booklet's next one, ever end
 - A booklet's pages: that puzzle k and key k hold the single pages of one seed and level, how the
   hints are worded, and that two puzzle booklets differ only in their seeds, waits, glowing bars and
   hints. Also how the levels are shared out, and that a crash or a failing disk leaves no half file.
+- The list's last line, and that the booklet it leads to has none of this one's seeds.
 - A booklet on paper. test/paper.py has Chromium print three booklets and their keys on A4 and
   Letter, and counts the sheets. It solves each page from a black and white copy, and checks its key
   and hints, and that no text is cut off. It too runs again in DejaVu, and is skipped without them.

@@ -113,4 +113,7 @@ fn save_booklet(plan: Plan, is_key: Bool, out: Path?) {
   for at, entry in entries {
     Console.print("{at + 1} {entry.level.name} seed {entry.seed}")
   }
+
+  // This is the first seed that the booklet didn't try. After the largest comes 0.
+  Console.print("next booklet: --seed {entries[entries.size - 1].seed +% 1}")
 }
