@@ -18,6 +18,8 @@ Without `--seed` it makes a random puzzle, and without `--level` a medium one. B
 the page, and `--key` needs the same two: without `--level`, it draws the key to that seed's medium
 puzzle. A wrong option exits with 2, and a failed save with 1.
 
+To print a puzzle or a key, open it in a browser. It shrinks to fit one upright sheet of A4 or Letter.
+
 | Level | Pictures | Longest wait | Dead bars in each digit | Can't be read by themselves |
 |-|-|-|-|-|
 | easy | 3 | 45 minutes | 1 to 3 | the minutes |
@@ -138,6 +140,8 @@ do they show that the search for a puzzle, or for a booklet's next one, ever end
   from the pixels, reads its key by the legend, and checks that no text is cut off. It does that
   again in DejaVu, a wide font that stands in for missing ones. It needs Chromium, and DejaVu for
   the second half, and is skipped without them.
+- A single page on paper. test/single_sheet.py has Chromium print a puzzle and a key of every height,
+  on A4 and Letter, and checks that each is whole on one sheet. It's skipped without Chromium.
 - That the sheet gives nothing away: two sheets differ only in their captions, their waits and which
   bars glow.
 - That a seed still makes the puzzle that was printed, in its waits and every bar, for 20 seeds at

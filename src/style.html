@@ -1,4 +1,7 @@
 <style>
+/* On paper, a page shrinks to fit one sheet. */
+@media print { svg { max-width: 100%; height: auto; max-height: 100vh } }
+
 text { font: 15px Helvetica, Arial, "Liberation Sans", sans-serif; fill: #232741 }
 .title { font: italic bold 34px Georgia, "Liberation Serif", serif; fill: #fff3d1 }
 .caption { fill: #ffb84d }
