@@ -1,12 +1,5 @@
 # Notes
 
-## Open question
-- What should `--start` do with a time that no puzzle of the level can have as its answer? The ticket
-  takes any time, but over a third of them at easy can't keep rule 3, rule 5 or the level's own rules.
-  At medium, 12:00 always looks like 02:00 with dead bars. For now those rules win, and the time is
-  refused. Longer waits, or a printed clue such as "it was after ten", would let more times in, but
-  the puzzle would no longer be an ordinary one of its level.
-
 ## Rules that must always hold
 1. The same bars are dead in every picture, and every other bar shows the true time.
 2. From one picture to the next, the time moves on by exactly the stated minutes, even past midnight.
@@ -28,7 +21,7 @@
 ## Other rules that a user would notice
 - The clock is a 24-hour one, from 00:00 to 23:59, with a leading zero.
 - The rollover is the carry from 59 minutes into the next hour. A puzzle needn't pass midnight.
-- The reader has only the printed pages, not the levels' limits. One who knew those could sometimes
+- The reader has only the printed pages, not the levels' limits. One who knew those could often
   rule out a wrong minute by counting dead bars.
 - Every picture is needed: without any one of them, more than one starting time fits.
 - No digit is ever wholly dark, and no two pictures look the same.
@@ -38,7 +31,8 @@
 - Any wait is at least 3 minutes.
 - `--start` takes two digits, a colon and two digits, from 00:00 to 23:59, and can't go with
   `--booklet`. Anything else exits with 2 and writes no page.
-- A time that its level can't have writes no page either, and leaves any old file as it was.
+- A time that its level can't have is refused, and isn't let in by longer waits or a printed clue. It
+  writes no page either, and leaves any old file as it was.
 - A booklet's first puzzle has the booklet's seed. Each later place tries the seeds after the last
   one taken, in order and at its own level, and takes the first that keeps rule 8. After the largest
   seed comes 0.

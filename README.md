@@ -62,7 +62,7 @@ lacks.
 Each saves one HTML file, and lists its puzzles in lines such as `3 medium seed 11`. A booklet has
 1 to 24 puzzles. It climbs through easy, medium and hard in equal shares, or with `--level` keeps to
 one. Seeds are passed over so that no answer repeats and no two half-hour puzzles are neighbours.
-Most medium puzzles are of that kind, so 24 medium ones can take a quarter of a minute.
+Most medium puzzles are of that kind, so 24 medium ones can take half a minute.
 
 Booklets from nearby seeds share puzzles: `--booklet 12` has 11 of the same with seeds 7 and 8. To
 get fresh ones, use the seed in the list's last line, such as `next booklet: --seed 27`. That's the

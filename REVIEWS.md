@@ -76,3 +76,8 @@ These follow the rules in NOTES.md or README.md, but could hurt a user.
 9. **A long key takes two sheets.** Chromium prints `--seed 8 --level hard --key`, which has three
    minutes to try, on two sheets of Letter. About one hard puzzle in nine has three or four. Only a
    booklet's pages are promised to fit, and `--booklet 1` gets round it.
+
+## What the owner decided
+
+None of the nine points is open. Points 5, 6, 7 and 9 were faults, and are mended. Points 1, 2, 3, 4
+and 8 stay as they are.
