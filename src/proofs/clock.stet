@@ -37,13 +37,10 @@ pub proof fn lacks_some_bar(time: Time, glowing: Bars) {
   require (face(time) & ~glowing) != 0
   claim any bar: Bar { bar.is_in(face(time)) and not bar.is_in(glowing) }
 
-  face_is_its_halves(time)
   spec missing = face(time) & ~glowing
   spec place =
     Place.all.first_where(place => (missing & (0b1111111 << place.shift)) != 0) else :hour_tens
-  prove (missing & (0b1111111 << place.shift)) != 0
   differ_in_some_segment(place, missing, 0)
-  prove any bar: Bar { bar.is_in(missing) }
   prove every bar: Bar {
     bar.is_in(missing) == (bar.is_in(face(time)) and not bar.is_in(glowing))
   } by {
