@@ -15,10 +15,8 @@ fn check_hints(puzzle: Puzzle) {
 
   [start] = solve(rows, all_spots()) else panic("there should be just one answer")
   counts = tries.map(tried => count_changes(tried, rows))
-  at = List
-      .filled_by(rows.size, at => Set.of(counts.map(count => count[at])).size)
-      .find_where(kinds => kinds > 1)
-    else panic("no look tells the minutes apart")
+  differ = List.filled_by(rows.size, at => counts.any(count => count[at] != counts[0][at]))
+  at = differ.find(true) else panic("no look tells the minutes apart")
   count = count_changes(start, rows)[at]
   words = ["not changed", "changed once", "changed twice"].get(count) else "changed {count} times"
   expect second(puzzle) == "By look {at + 1}, the hour has {words}."
