@@ -65,3 +65,7 @@ pub proof fn one_is_part_of_zero(time: Time, bars: Bars) {
   require 600 <= time < 1200, bars == (shape(0) & ~shape(1)) << Place.hour_tens.shift
   claim face(time) == (face(time - 600) & ~bars)
 }
+
+pub proof fn dead_bars_add_up(lit: Bars, first: Bars, second: Bars) {
+  claim (lit & ~first & ~second) == (lit & ~(second | first))
+}

@@ -29,8 +29,14 @@ proof fn outlasts_a_leading_one(puzzle: Puzzle) {
         == (clock.face(clock.later(puzzle.start - 600, glimpse.elapsed)) & ~(dead | not_in_one))
     } by {
       spec time = clock.later(puzzle.start, glimpse.elapsed)
+
+      // The earlier clock stays just ten hours behind.
       prove clock.later(puzzle.start - 600, glimpse.elapsed) == time - 600
       clock.one_is_part_of_zero(time, not_in_one)
+
+      // Without these two steps, the proof takes a long search.
+      prove glimpse.glowing == (clock.face(time) & ~dead)
+      clock.dead_bars_add_up(clock.face(time - 600), not_in_one, dead)
     }
 
     prove explains(puzzle.start - 600, dead | not_in_one, puzzle.glimpses)
