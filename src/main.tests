@@ -57,11 +57,17 @@ test "a key to a random puzzle that nobody has seen is refused" with scenarios {
 }
 
 test "a wrong option is refused" with scenarios {
+  (arguments, complaint) = each(
+    ("--level cruel", "--level"),
+    ("--seed 7 --level cruel", "--level"),
+    ("--seed -1", "--seed"),
+    ("--seed 18446744073709551616", "--seed"),
+    ("extra", "operands"),
+  )
+
   with_tool(() => {
-    for arguments in ["--level cruel", "--seed -1", "--seed 18446744073709551616", "extra"] {
-      refused = run_command(arguments)
-      expect refused.exit_code == 2 and refused.stdout == ""
-    }
+    refused = run_command(arguments)
+    expect refused.exit_code == 2 and refused.stdout == "" and refused.stderr.contains(complaint)
   })
 }
 
@@ -251,6 +257,7 @@ test "a start in the wrong form, or with the wrong options, is refused" with sce
 test "a start that its level can't have is refused, with the levels that can" with scenarios {
   set_time_limit(120s)
   (time, level, advice) = each(
+    ("04:22", "easy", "Try --level medium or --level hard."),
     ("18:00", "easy", "Try --level medium or --level hard."),
     ("15:45", "medium", "Try --level hard."),
     ("12:00", "medium", "No other level has it either, so choose another time."),
@@ -264,6 +271,13 @@ test "a start that its level can't have is refused, with the levels that can" wi
     }
 
     expect read_file("puzzle.svg") == "last week's puzzle"
+  })
+}
+
+test "a start that no level has prints no page" with scenarios {
+  with_tool(() => {
+    refused = run_command("--start 12:00 --seed 7")
+    expect refused.exit_code == 2 and refused.stdout == "" and refused.stderr.contains("another")
   })
 }
 

@@ -49,3 +49,7 @@ check_list "--booklet 12 --seed 7" "1 easy seed 7,2 easy seed 10,3 easy seed 11,
 9 hard seed 23,10 hard seed 24,11 hard seed 25,12 hard seed 26,next booklet: --seed 27,"
 check_list "--booklet 3 --seed 27" \
   "1 easy seed 27,2 medium seed 28,3 hard seed 29,next booklet: --seed 30,"
+check_list "--booklet 4 -s 7 -k" \
+  "1 easy seed 7,2 easy seed 10,3 medium seed 11,4 hard seed 13,next booklet: --seed 14,"
+check_list "--booklet 3 --seed 7 --level medium" \
+  "1 medium seed 7,2 medium seed 19,3 medium seed 20,next booklet: --seed 21,"
