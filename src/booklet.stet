@@ -1,7 +1,8 @@
 // Which puzzles go into a booklet. Its keys are made later from the same plan, so a change to this
 // choice would part the booklets that have been printed from their keys.
 import ./clock { minute_bars }
-import ./maker { Level }
+import ./levels { Level }
+import ./maker
 import ./puzzle { Puzzle }
 import ./rollover { fits_part }
 

@@ -1,5 +1,6 @@
 import ./hints
-import ./maker { Level }
+import ./levels { Level }
+import ./maker
 import ./reader { between, read_pages, read_rows, read_texts }
 
 const climbing = Plan { count: 3, seed: 171, level: none }

@@ -1,4 +1,5 @@
-import ./maker { Level }
+import ./levels { Level }
+import ./maker
 import ./puzzle_sheet
 import ./reader { Reading, Row, all_spots, read_rows, solve }
 

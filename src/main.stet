@@ -5,7 +5,8 @@ import ./booklet { Plan }
 import ./booklet_pages
 import ./clock { Time }
 import ./key_sheet
-import ./maker { Level }
+import ./levels { Level }
+import ./maker
 import ./puzzle { Puzzle }
 import ./puzzle_sheet
 

@@ -5,20 +5,10 @@ part proofs/maker
 import random
 import ./clock { Bar, Bars, Minutes, Place, Segment, Time }
 import ./evidence { Glimpse, explains, fits, fitting_starts, watch }
+import ./levels { Level, is_paced }
 import ./puzzle { Puzzle }
 import ./rollover
 import ./sieve
-
-// `fewest_dead` and `most_dead` are for each digit. `hides_hour` asks that the hour digits can't be
-// read by themselves either.
-pub table Level | pictures: Int | longest_wait: Int | fewest_dead: Int | most_dead: Int
-    | hides_hour: Bool {
-  easy   | 3 | 45  | 1 | 3 | false
-  medium | 4 | 59  | 2 | 4 | false
-  hard   | 4 | 150 | 3 | 5 | true
-}
-
-const shortest_wait = 3
 
 // The most starting minutes that a reader has to try against the hour digits.
 pub const most_minutes_to_try = 4
@@ -29,13 +19,6 @@ const clocks_per_minute = 5000
 
 // Many clocks can't make a puzzle at any moments, so each gets only a few tries.
 const tries_per_clock = 10
-
-// There are as many pictures as the level says, and no wait is too short or too long.
-pub spec fn is_paced(glimpses: [Glimpse], level: Level) -> Bool {
-  glimpses.size == level.pictures and every at in 1..glimpses.size {
-    3 <= glimpses[at].elapsed - glimpses[at - 1].elapsed <= level.longest_wait
-  }
-}
 
 // No digit is ever wholly dark, and no two pictures look the same.
 pub spec fn is_lively(glimpses: [Glimpse]) -> Bool {
@@ -68,7 +51,7 @@ pub fn make(seed: u64, level: Level) -> Puzzle uses nothing {
   claim rollover.fitting_minutes(result.glimpses).size <= 4
   claim if level == :hard { rollover.hides_hour(result.start, result.glimpses) }
 
-  var rng = random.stream(seed, Int(level))
+  var rng = random.stream(seed, level.stream)
   loop {
     minute = rng.below(60)
     for _ in 0..clocks_per_minute {
@@ -110,22 +93,17 @@ pub fn make_starting_at(start: Time, seed: u64, level: Level) -> Puzzle? uses no
   none
 }
 
-// How many different waits there can be between two pictures.
-fn Level.waits(self) -> Int { @longest_wait - shortest_wait + 1 }
-
 // Each digit of the number, in base `waits`, picks one wait.
 fn numbered_moments(number: Size, level: Level) -> List<Minutes> {
   claim result.size == level.pictures
   claim every at in 1..result.size { 3 <= result[at] - result[at - 1] <= level.longest_wait }
 
-  var moments: List<Minutes> = [0], elapsed = 0, rest = number
-  for _ in 1..level.pictures {
-    elapsed += shortest_wait + rest % level.waits()
+  var rest = number
+  level.moments(() => {
+    digit = rest % level.waits()
     rest /= level.waits()
-    moments.push(elapsed)
-  }
-
-  moments
+    digit
+  })
 }
 
 // A leading 1 could always be a 0 with dead bars, so such moments aren't worth sifting.
@@ -151,7 +129,7 @@ fn choose_glimpses(edit rng: random.Rng, start: Time, faults: Bars, level: Level
   }
 
   for _ in 0..tries_per_clock {
-    moments = choose_moments(edit rng, level)
+    moments = level.moments(() => rng.below(level.waits()))
     if vet(start, faults, moments, level) is some(puzzle) { return puzzle }
   }
 
@@ -185,19 +163,6 @@ fn choose_faults(edit rng: random.Rng, level: Level) -> Bars {
   }
 
   faults
-}
-
-fn choose_moments(edit rng: random.Rng, level: Level) -> List<Minutes> {
-  claim result.size == level.pictures
-  claim every at in 1..result.size { 3 <= result[at] - result[at - 1] <= level.longest_wait }
-
-  var moments: List<Minutes> = [0], elapsed = 0
-  for _ in 1..level.pictures {
-    elapsed += rng.between(shortest_wait, level.longest_wait)
-    moments.push(elapsed)
-  }
-
-  moments
 }
 
 // The quick filters: each digit glows in every picture, no picture repeats, and the minute digits

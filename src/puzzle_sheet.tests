@@ -1,4 +1,5 @@
-import ./maker { Level }
+import ./levels { Level }
+import ./maker
 import ./reader { Row, all_spots, must_be_dead, read_rows, readings, solve }
 
 fn without(rows: [Row], at: Size) -> List<Row> {

@@ -5,7 +5,8 @@
 // `maker.vet` has the last word, so a slip here can't let a bad puzzle through. It could lose a
 // good one, which is why the tests compare the two.
 import ./clock { Bar, Bars, Minutes, Place, Segment, Time, face, later }
-import ./maker { Level, most_minutes_to_try }
+import ./levels { Level }
+import ./maker { most_minutes_to_try }
 
 const most_pictures = 4
 
