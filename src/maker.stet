@@ -1,17 +1,13 @@
-// The search for a puzzle. It only proposes: `Puzzle.of` decides what is one, and the filters here
-// just pick out the ones that are a pleasure to solve.
+// The searches for a puzzle. They only propose, and `quality.vet` decides.
 part proofs/maker
 
 import random
 import ./clock { Bar, Bars, Minutes, Place, Segment, Time }
-import ./evidence { Glimpse, explains, fits, fitting_starts, watch }
+import ./evidence { explains, fits }
 import ./levels { Level, is_paced }
 import ./puzzle { Puzzle }
-import ./rollover
+import ./quality { is_good, vet }
 import ./sieve
-
-// The most starting minutes that a reader has to try against the hour digits.
-pub const most_minutes_to_try = 4
 
 // Some starting minutes make puzzles far more readily than others. Each is given many clocks before
 // it's dropped, or the same few would be the answer nearly every time.
@@ -20,36 +16,9 @@ const clocks_per_minute = 5000
 // Many clocks can't make a puzzle at any moments, so each gets only a few tries.
 const tries_per_clock = 10
 
-// No digit is ever wholly dark, and no two pictures look the same.
-pub spec fn is_lively(glimpses: [Glimpse]) -> Bool {
-  (every glimpse in glimpses {
-    every place: Place {
-      any segment: Segment { Bar { place, segment }.is_in(glimpse.glowing) }
-    }
-  })
-    and every first in 0..glimpses.size {
-      every second in 0..first { glimpses[first].glowing != glimpses[second].glowing }
-    }
-}
-
-// Some set of dead bars explains the pictures from another starting time.
-pub spec fn has_rival(start: Time, glimpses: [Glimpse]) -> Bool {
-  any other: Time {
-    other != start and any dead: Bars { explains(other, dead, glimpses) }
-  }
-}
-
-pub spec fn has_no_spare_picture(start: Time, glimpses: [Glimpse]) -> Bool {
-  every at in 0..glimpses.size { has_rival(start, glimpses[..at] + glimpses[at + 1..]) }
-}
-
 // It uses no port, so nothing but the seed and the level can decide the puzzle.
 pub fn make(seed: u64, level: Level) -> Puzzle uses nothing {
-  claim is_paced(result.glimpses, level)
-  claim is_lively(result.glimpses)
-  claim has_no_spare_picture(result.start, result.glimpses)
-  claim rollover.fitting_minutes(result.glimpses).size <= 4
-  claim if level == :hard { rollover.hides_hour(result.start, result.glimpses) }
+  claim is_paced(result.glimpses, level) and is_good(result, level)
 
   var rng = random.stream(seed, level.stream)
   loop {
@@ -68,13 +37,7 @@ pub fn make(seed: u64, level: Level) -> Puzzle uses nothing {
 // that order, or to the sieve's, would part the puzzles that have been printed from their keys.
 pub fn make_starting_at(start: Time, seed: u64, level: Level) -> Puzzle? uses nothing {
   claim if result is some(puzzle) { puzzle.start == start }
-  claim if result is some(puzzle) {
-    is_paced(puzzle.glimpses, level)
-      and is_lively(puzzle.glimpses)
-      and has_no_spare_picture(puzzle.start, puzzle.glimpses)
-      and rollover.fitting_minutes(puzzle.glimpses).size <= 4
-      and if level == :hard { rollover.hides_hour(puzzle.start, puzzle.glimpses) }
-  }
+  claim if result is some(puzzle) { is_paced(puzzle.glimpses, level) and is_good(puzzle, level) }
 
   var rng = random.stream(seed, start)
   var order: List<Size> = List.filled_by(level.waits().pow(level.pictures - 1), number => number)
@@ -120,13 +83,7 @@ fn keeps_a_leading_one(start: Time, duration: Minutes) -> Bool {
 }
 
 fn choose_glimpses(edit rng: random.Rng, start: Time, faults: Bars, level: Level) -> Puzzle? {
-  claim if result is some(puzzle) {
-    is_paced(puzzle.glimpses, level)
-      and is_lively(puzzle.glimpses)
-      and has_no_spare_picture(puzzle.start, puzzle.glimpses)
-      and rollover.fitting_minutes(puzzle.glimpses).size <= 4
-      and if level == :hard { rollover.hides_hour(puzzle.start, puzzle.glimpses) }
-  }
+  claim if result is some(puzzle) { is_paced(puzzle.glimpses, level) and is_good(puzzle, level) }
 
   for _ in 0..tries_per_clock {
     moments = level.moments(() => rng.below(level.waits()))
@@ -134,25 +91,6 @@ fn choose_glimpses(edit rng: random.Rng, start: Time, faults: Bars, level: Level
   }
 
   none
-}
-
-// Returns none unless looking at this clock at these moments makes a puzzle that's good enough.
-pub fn vet(start: Time, faults: Bars, moments: [Minutes], level: Level) -> Puzzle? {
-  claim if result is some(puzzle) {
-    puzzle.start == start
-      and puzzle.glimpses == watch(start, faults, moments)
-      and is_lively(puzzle.glimpses)
-      and has_no_spare_picture(puzzle.start, puzzle.glimpses)
-      and rollover.fitting_minutes(puzzle.glimpses).size <= 4
-      and if level == :hard { rollover.hides_hour(puzzle.start, puzzle.glimpses) }
-  }
-
-  glimpses = watch(start, faults, moments)
-  if not is_promising(glimpses) { return none }
-
-  puzzle = try Puzzle.of(start, faults, moments)
-  if level.hides_hour and not rollover.hides_hour(start, glimpses) { return none }
-  if needs_every_picture(glimpses) { puzzle } else { none }
 }
 
 fn choose_faults(edit rng: random.Rng, level: Level) -> Bars {
@@ -163,47 +101,4 @@ fn choose_faults(edit rng: random.Rng, level: Level) -> Bars {
   }
 
   faults
-}
-
-// The quick filters: each digit glows in every picture, no picture repeats, and the minute digits
-// leave only a short list to try.
-fn is_promising(glimpses: [Glimpse]) -> Bool {
-  claim if result {
-    is_lively(glimpses) and rollover.fitting_minutes(glimpses).size <= 4
-  }
-
-  glimpses.all(glimpse => shows_every_digit(glimpse))
-    and Set.of(glimpses.map(glimpse => glimpse.glowing)).size == glimpses.size
-    and rollover.fitting_minutes(glimpses).size <= most_minutes_to_try
-}
-
-fn shows_every_digit(glimpse: Glimpse) -> Bool {
-  Place.all.all(place => Segment.all.any(segment => Bar { place, segment }.is_in(glimpse.glowing)))
-}
-
-fn needs_every_picture(glimpses: [Glimpse]) -> Bool {
-  claim every start: Time {
-    if result and fits(start, glimpses) { has_no_spare_picture(start, glimpses) }
-  }
-
-  for at in 0..glimpses.size {
-    if is_spare(glimpses, at) { return false }
-  }
-
-  true
-}
-
-fn is_spare(glimpses: [Glimpse], at: Size) -> Bool {
-  require at < glimpses.size
-  claim every start: Time {
-    if not result and fits(start, glimpses) {
-      has_rival(start, glimpses[..at] + glimpses[at + 1..])
-    }
-  } by {
-    if not result and fits(start, glimpses) { leaves_a_rival(start, glimpses, at) }
-  }
-
-  var others = copy glimpses
-  _ = others.remove(at)
-  fitting_starts(others).size == 1
 }

@@ -1,5 +1,6 @@
 import ./puzzle_sheet
 import ./reader { Row, all_spots }
+import ./rollover
 
 // These pin the puzzles that people may have printed, since their keys are made from the seed.
 // test/printed.sh pins many more.
@@ -71,17 +72,6 @@ test "seeds give varied puzzles, and some pass midnight" {
   expect Set.of(puzzles.map(puzzle => puzzle.start % 60)).size >= 15
   expect puzzles.any(puzzle => puzzle.time(2) < puzzle.start)
   expect not puzzles.any(puzzle => puzzle.start / 600 == 1 and puzzle.time(2) / 600 == 1)
-}
-
-test "a picture that adds nothing is noticed" {
-  expect needs_every_picture(watch(20 * 60 + 6, 0, [0, 1]))
-  expect not needs_every_picture(watch(20 * 60 + 6, 0, [0, 1, 2]))
-}
-
-test "a dark digit or a repeated picture isn't promising" {
-  expect is_promising(watch(20 * 60 + 6, 0, [0, 1]))
-  expect not is_promising(watch(20 * 60 + 6, clock.hour_bars, [0, 1]))
-  expect not is_promising(watch(20 * 60 + 6, 0, [0, 1, 1]))
 }
 
 fn starting_at(time: Str, seed: u64, level: Level) -> Puzzle? {

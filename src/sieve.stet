@@ -2,11 +2,11 @@
 // sets of them, far too many to vet. But each half of the clock can be sifted by itself, and the
 // two only meet in which starting minutes they allow.
 //
-// `maker.vet` has the last word, so a slip here can't let a bad puzzle through. It could lose a
+// `quality.vet` has the last word, so a slip here can't let a bad puzzle through. It could lose a
 // good one, which is why the tests compare the two.
 import ./clock { Bar, Bars, Minutes, Place, Segment, Time, face, later }
 import ./levels { Level }
-import ./maker { most_minutes_to_try }
+import ./quality { most_minutes_to_try }
 
 const most_pictures = 4
 
@@ -38,7 +38,7 @@ fn Fitting.map(self, change: fn(Suspects) -> Suspects) -> Fitting {
 // Some dead bars in one part of the clock, and the suspects that fit that part of the pictures.
 data Part { faults: Bars, fitting: Fitting }
 
-// Every set of faults that the level allows and `maker.vet` accepts, and a few that it refuses
+// Every set of faults that the level allows and `quality.vet` accepts, and a few that it refuses
 // since two pictures look the same or the first is whole. Leaving those out would change how the
 // rest are shuffled, and so which puzzle a seed makes.
 pub fn faults_to_try(start: Time, moments: [Minutes], level: Level) -> List<Bars> {

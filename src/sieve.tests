@@ -1,4 +1,5 @@
 import ./evidence { watch }
+import ./maker
 
 // The ordinary search draws its faults blindly, so it owes nothing to the sieve.
 test "it finds the faults of any ordinary puzzle" {
@@ -24,7 +25,7 @@ test "it keeps just the faults that pass vetting, apart from repeated or whole f
       for dead in 0..128 {
         faults = (near & ~(0b1111111 << place.shift)) | (Bars(dead) << place.shift)
         is_allowed = level.fewest_dead <= dead.count_ones() <= level.most_dead
-        is_good = is_allowed and maker.vet(puzzle.start, faults, moments, level) is not none
+        is_good = is_allowed and quality.vet(puzzle.start, faults, moments, level) is not none
         is_left_to_vet =
           repeats(puzzle.start, faults, moments) or (face(puzzle.start) & faults) == 0
         expect is_good == (found.has(faults) and not is_left_to_vet)
