@@ -1,8 +1,8 @@
 // Which puzzles go into a booklet. Its keys are made later from the same plan, so a change to this
 // choice would part the booklets that have been printed from their keys.
+import ./blind_search
 import ./clock { minute_bars }
 import ./levels { Level }
-import ./maker
 import ./puzzle { Puzzle }
 import ./rollover { fits_part }
 
@@ -35,7 +35,7 @@ pub fn choose(plan: Plan) -> List<Entry> uses nothing {
   claim every at, entry in result { entry.level == plan.level_at(at) }
 
   // Each is the ordinary puzzle of its seed and level.
-  claim every entry in result { entry.puzzle == maker.make(entry.seed, entry.level) }
+  claim every entry in result { entry.puzzle == blind_search.make(entry.seed, entry.level) }
 
   // No two have the same answer.
   claim every second in 0..result.size {
@@ -51,7 +51,7 @@ pub fn choose(plan: Plan) -> List<Entry> uses nothing {
   claim every at in 1..result.size {
     every seed: u64 {
       if is_tried_before(seed, result[at].seed, result[at - 1].seed +% 1) {
-        not may_follow(result[..at], maker.make(seed, result[at].level))
+        not may_follow(result[..at], blind_search.make(seed, result[at].level))
       }
     }
   }
@@ -67,7 +67,7 @@ pub fn choose(plan: Plan) -> List<Entry> uses nothing {
     invariant every done in 1..at {
       every seed: u64 {
         if is_tried_before(seed, entries[done].seed, entries[done - 1].seed +% 1) {
-          not may_follow(entries[..done], maker.make(seed, entries[done].level))
+          not may_follow(entries[..done], blind_search.make(seed, entries[done].level))
         }
       }
     }
@@ -91,18 +91,18 @@ fn Plan.level_at(self, at: Size) -> Level {
 
 // Tries each seed in turn, beginning with `from`. After the largest comes 0.
 fn first_to_follow(earlier: [Entry], from: u64, level: Level) -> Entry {
-  claim result.level == level and result.puzzle == maker.make(result.seed, level)
+  claim result.level == level and result.puzzle == blind_search.make(result.seed, level)
   claim may_follow(earlier, result.puzzle)
   claim if earlier.is_empty() { result.seed == from }
   claim every other: u64 {
     if is_tried_before(other, result.seed, from) {
-      not may_follow(earlier, maker.make(other, level))
+      not may_follow(earlier, blind_search.make(other, level))
     }
   }
 
   var seed = from
   loop {
-    puzzle = maker.make(seed, level)
+    puzzle = blind_search.make(seed, level)
     if can_follow(earlier, puzzle) { return Entry { seed, level, puzzle } }
     seed = seed +% 1
   }

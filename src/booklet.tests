@@ -32,7 +32,7 @@ test "a level that's asked for is used throughout" {
 
 // The answer that a reader finds from a seed's single page, and whether it's a half-hour puzzle.
 fn read_single_page(seed: u64, level: Level) -> (Reading, Bool) {
-  rows = read_rows(puzzle_sheet.draw(maker.make(seed, level), ""))
+  rows = read_rows(puzzle_sheet.draw(blind_search.make(seed, level), ""))
   [start] = solve(rows, all_spots()) else panic("there should be just one answer")
   decoys = solve(rows, all_spots().filter(spot => spot.digit >= 2))
   (start, decoys.any(decoy => (decoy.minute - start.minute).abs() == 30))

@@ -1,6 +1,6 @@
+import ./blind_search
 import ./hints
 import ./levels { Level }
-import ./maker
 import ./reader { between, read_pages, read_rows, read_texts }
 
 const climbing = Plan { count: 3, seed: 171, level: none }
@@ -16,7 +16,7 @@ test "puzzle k and key k hold all of the single pages of their seed and level" {
   expect sheets.size == 4 and key_pages.size == 3
 
   for at, (seed, level) in [(171, Level.easy), (173, Level.medium), (175, Level.hard)] {
-    puzzle = maker.make(u64(seed), level)
+    puzzle = blind_search.make(u64(seed), level)
     label = "{at + 1} · seed {seed} · {level.name}</text>"
     expect sheets[at].contains(
       ">Puzzle {label}{below_caption(puzzle_sheet.draw(puzzle, "CAPTION"))}"

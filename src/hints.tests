@@ -1,5 +1,5 @@
+import ./blind_search
 import ./levels { Level }
-import ./maker
 import ./puzzle_sheet
 import ./reader { Reading, Row, all_spots, read_rows, solve }
 
@@ -25,11 +25,11 @@ fn check_hints(puzzle: Puzzle) {
 
 test "the hints are word for word what a reader works out from the sheet" {
   set_time_limit(120s)
-  check_hints(maker.make(each(0, 1, 7, 8), each(Level.all)))
+  check_hints(blind_search.make(each(0, 1, 7, 8), each(Level.all)))
 }
 
 test "a hint can have four minutes to try, with the true one first" {
-  puzzle = maker.make(178, :hard)
+  puzzle = blind_search.make(178, :hard)
   expect clock.format(puzzle.start) == "09:53"
   expect first(puzzle) == "Try :53, :56, :58, :59."
   check_hints(puzzle)

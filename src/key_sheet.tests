@@ -1,5 +1,5 @@
+import ./blind_search
 import ./levels { Level }
-import ./maker
 import ./puzzle_sheet
 import ./reader {
   Reading, Row, all_spots, between, could_be_dead, could_be_working, read_rows, solve,
@@ -7,7 +7,7 @@ import ./reader {
 
 test "the key says just what a reader can prove from the puzzle sheet" {
   set_time_limit(120s)
-  puzzle = maker.make(each(1, 5, 6), each(Level.all))
+  puzzle = blind_search.make(each(1, 5, 6), each(Level.all))
   rows = read_rows(puzzle_sheet.draw(puzzle, ""))
   [start] = solve(rows, all_spots()) else panic("there should be just one answer")
   times = reader.readings(start, rows)
@@ -47,7 +47,7 @@ test "the key says just what a reader can prove from the puzzle sheet" {
 }
 
 test "the legend shows each kind of bar beside its own meaning" {
-  expect reader.read_legend(draw(maker.make(1, :easy), "")) == [
+  expect reader.read_legend(draw(blind_search.make(1, :easy), "")) == [
     ("dead", "Dead: it’s dark at a time that should light it."),
     ("inked", "Working: it glows in at least one picture."),
     ("unknown", "Can’t tell: none of these times lights it."),
@@ -56,7 +56,7 @@ test "the legend shows each kind of bar beside its own meaning" {
 
 test "the key tries every minute that a reader would have to" {
   set_time_limit(120s)
-  puzzle = maker.make(each(1, 5), each(Level.all))
+  puzzle = blind_search.make(each(1, 5), each(Level.all))
   key = draw(puzzle, "")
   minute_spots = all_spots().filter(spot => spot.digit >= 2)
   minutes = solve(read_rows(key), minute_spots).filter(start => start.hour == 0)
@@ -66,7 +66,7 @@ test "the key tries every minute that a reader would have to" {
 }
 
 test "the reasoning follows each minute across midnight" {
-  key = draw(maker.make(0, :easy), "")
+  key = draw(blind_search.make(0, :easy), "")
 
   expect key.contains("The first look was at 23:36.")
   expect between(key, "<text class=\"wrong\"", "\n")
@@ -78,7 +78,7 @@ test "the reasoning follows each minute across midnight" {
 
 test "the reasoning counts every rollover" {
   set_time_limit(120s)
-  expect reader.read_trials(draw(maker.make(11, :hard), "")) == [
+  expect reader.read_trials(draw(blind_search.make(11, :hard), "")) == [
     ("wrong", "H:06 → (H+1):45 → (H+2):40 → (H+4):04", "No hour fits."),
     ("right", "H:36 → (H+2):15 → (H+3):10 → (H+4):34", "Only H = 05 fits."),
   ]
@@ -86,14 +86,14 @@ test "the reasoning counts every rollover" {
 
 test "the reasoning is word for word what a reader works out from the pictures" {
   set_time_limit(120s)
-  check_reasoning(draw(maker.make(each(0, 3, 7), each(Level.all)), ""))
+  check_reasoning(draw(blind_search.make(each(0, 3, 7), each(Level.all)), ""))
 }
 
 // Nine puzzles in ten leave just two.
 test "the reasoning is right with three or four minutes to try" {
   set_time_limit(120s)
   (seed, level, count) = each((8, Level.hard, 3), (120, Level.medium, 4))
-  key = draw(maker.make(u64(seed), level), "")
+  key = draw(blind_search.make(u64(seed), level), "")
 
   expect reader.read_trials(key).size == count
   check_reasoning(key)

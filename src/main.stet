@@ -1,12 +1,13 @@
 import cli
 import io
 import system
+import ./blind_search
 import ./booklet { Plan }
 import ./booklet_pages
+import ./chosen_start
 import ./clock { Time }
 import ./key_sheet
 import ./levels { Level }
-import ./maker
 import ./puzzle { Puzzle }
 import ./puzzle_sheet
 
@@ -56,13 +57,12 @@ fn main() -> u8 {
     if options.count is some(count) {
       save_booklet(Plan { count, seed, level: options.level }, options.key, out)
     } else if options.start is some(start) {
-      puzzle =
-        maker.make_starting_at(start.time, seed, level) else return refuse(start, seed, level)
+      puzzle = chosen_start.make(start.time, seed, level) else return refuse(start, seed, level)
 
       // The seed and level alone would make another key, but the time would be a giveaway.
       write_page(puzzle, "{page_name(seed, level)} · chosen start", options.key, out)
     } else {
-      write_page(maker.make(seed, level), page_name(seed, level), options.key, out)
+      write_page(blind_search.make(seed, level), page_name(seed, level), options.key, out)
     }
   } catch e {
     return io.report(1, "motel-clock: {e}")
@@ -74,7 +74,7 @@ fn main() -> u8 {
 // Says that no puzzle of this level has the start, and which levels to try instead.
 fn refuse(start: Start, seed: u64, level: Level) -> u8 {
   others = Level.all.filter(other => {
-    other != level and maker.make_starting_at(start.time, seed, other) is not none
+    other != level and chosen_start.make(start.time, seed, other) is not none
   })
 
   advice = if others.is_empty() {

@@ -19,7 +19,7 @@ test "it prints a puzzle, or saves the same one" with scenarios {
 test "it prints the page of the seed and level that it was asked for" with scenarios {
   set_time_limit(120s)
   (arguments, level) = each(("-l easy", Level.easy), ("", Level.medium), ("-l hard", Level.hard))
-  puzzle = maker.make(3, level)
+  puzzle = blind_search.make(3, level)
   with_tool(() => {
     expect run_command("-s 3 {arguments}").stdout
       == puzzle_sheet.draw(puzzle, "Puzzle · seed 3 · {level.name}")
@@ -216,7 +216,7 @@ test "the answer is the start that was chosen" with scenarios {
 test "the same start, seed and level make the same puzzle, and its key" with scenarios {
   set_time_limit(120s)
   (arguments, level) = each(("-l easy", Level.easy), ("", Level.medium), ("-l hard", Level.hard))
-  puzzle = maker.make_starting_at(4 * 60 + 17, 7, level) else panic("it has a puzzle")
+  puzzle = chosen_start.make(4 * 60 + 17, 7, level) else panic("it has a puzzle")
   with_tool(() => {
     expect run_command("--start 04:17 --seed 7 {arguments}").stdout
       == puzzle_sheet.draw(puzzle, "Puzzle · seed 7 · {level.name} · chosen start")

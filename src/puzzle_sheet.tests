@@ -1,5 +1,6 @@
+import ./blind_search
+import ./chosen_start
 import ./levels { Level }
-import ./maker
 import ./reader { Row, all_spots, must_be_dead, read_rows, readings, solve }
 
 fn without(rows: [Row], at: Size) -> List<Row> {
@@ -12,14 +13,14 @@ fn without(rows: [Row], at: Size) -> List<Row> {
 test "a reader finds just one start, and needs the rollover and every picture" {
   set_time_limit(120s)
   level = each(Level.all)
-  check_solving(maker.make(each(1, 2, 3, 4), level), level)
+  check_solving(blind_search.make(each(1, 2, 3, 4), level), level)
 }
 
 test "so does the reader of a puzzle whose start was chosen" {
   set_time_limit(120s)
   level = each(Level.all)
   start: clock.Time = each(0, 4 * 60 + 17, 18 * 60 + 45, 23 * 60 + 59)
-  puzzle = maker.make_starting_at(start, 7, level) else panic("it has a puzzle")
+  puzzle = chosen_start.make(start, 7, level) else panic("it has a puzzle")
   expect puzzle.start == start
   check_solving(puzzle, level)
 }
@@ -43,7 +44,7 @@ fn check_solving(puzzle: Puzzle, level: Level) {
 }
 
 test "the sheet gives nothing away" {
-  puzzle = maker.make(each(1, 2), :easy)
+  puzzle = blind_search.make(each(1, 2), :easy)
   sheet = draw(puzzle, "")
 
   for at, row in read_rows(sheet) {
@@ -58,7 +59,7 @@ test "the sheet gives nothing away" {
 test "two sheets differ only in their waits and in which bars glow" {
   set_time_limit(120s)
   level = each(Level.all)
-  sheets = [0, 1, 3].map(seed => without_clues(draw(maker.make(u64(seed), level), "")))
+  sheets = [0, 1, 3].map(seed => without_clues(draw(blind_search.make(u64(seed), level), "")))
   expect sheets[0] == sheets[1] and sheets[0] == sheets[2]
 }
 

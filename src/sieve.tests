@@ -1,11 +1,11 @@
+import ./blind_search
 import ./evidence { watch }
-import ./maker
 
-// The ordinary search draws its faults blindly, so it owes nothing to the sieve.
+// The blind search draws its faults at random, so it owes nothing to the sieve.
 test "it finds the faults of any ordinary puzzle" {
   set_time_limit(120s)
   level = each(Level.all)
-  puzzle = maker.make(u64(each(0..12)), level)
+  puzzle = blind_search.make(u64(each(0..12)), level)
   moments = puzzle.glimpses.map(glimpse => glimpse.elapsed)
 
   expect faults_to_try(puzzle.start, moments, level)
@@ -16,7 +16,7 @@ test "it finds the faults of any ordinary puzzle" {
 test "it keeps just the faults that pass vetting, apart from repeated or whole first pictures" {
   set_time_limit(120s)
   level = each(Level.all)
-  puzzle = maker.make(u64(each(0..4)), level)
+  puzzle = blind_search.make(u64(each(0..4)), level)
   moments = puzzle.glimpses.map(glimpse => glimpse.elapsed)
   found = faults_to_try(puzzle.start, moments, level)
 

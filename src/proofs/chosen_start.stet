@@ -1,4 +1,4 @@
-part of maker
+part of chosen_start
 
 // If every picture were from 10:00 to 19:59, a start ten hours earlier would fit too.
 proof fn outlasts_a_leading_one(puzzle: Puzzle) {
