@@ -6,8 +6,8 @@ from concurrent.futures import ThreadPoolExecutor
 
 sys.dont_write_bytecode = True
 sys.path.insert(0, str(pathlib.Path(__file__).parent.parent / "test"))
-from browser import clock
-from chosen import IMPOSSIBLE, check
+from support.faces import clock
+from support.starts import IMPOSSIBLE, check
 
 seed = sys.argv[1] if len(sys.argv) > 1 else 7
 starts = [clock(minute) for minute in range(1440)]

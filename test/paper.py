@@ -2,17 +2,16 @@
 """Has Chromium print some booklets on A4 and Letter, and counts the sheets. Then it reads their
 pages as browser.py does, but from a photocopy, in which every pixel is black or white. It does both
 in the fonts that the pages ask for, and again in wide ones that stand in for them."""
-import itertools, os, pathlib, re, shutil, subprocess, sys
+import itertools, os, pathlib, re, subprocess, sys
 
 sys.dont_write_bytecode = True
-from browser import check_key, check_texts, lit, only_dejavu, render, skip, solve, texts, visit
+from support import chromium
+from support.faces import lit
+from support.reading import check_key, check_texts, legend_samples, solve, texts
 
 # These have the most hints, the longest key, and the longest seed and level.
 BOOKLETS = [f"24 --seed {2 ** 64 - 1000} --level easy", "2 --seed 178 --level hard",
             f"1 --seed {2 ** 64 - 1} --level medium"]
-
-# Widths and heights, in points.
-PAPERS = {"A4": (595, 842), "Letter": (612, 792)}
 
 
 def make(options):
@@ -26,18 +25,13 @@ def make(options):
     return lines, puzzles, pathlib.Path("booklet.html").read_text()
 
 
-def check_sheets(browser, env, booklet, count):
+def check_sheets(browser, booklet, count):
     """A page that overflowed, or a blank one, would add a sheet."""
-    for paper, size in PAPERS.items():
-        page, pdf = pathlib.Path("print.html").resolve(), pathlib.Path("print.pdf").resolve()
-        page.write_text(booklet.replace("</head>", f"<style>@page {{ size: {paper} }}</style></head>"))
-        visit(browser, page, env, f"--print-to-pdf={pdf}")
-        printed = pdf.read_bytes()
-        pdf.unlink()
-
-        sheets = re.findall(rb"/MediaBox \[0 0 ([\d.]+) ([\d.]+)\]", printed)
-        assert len(sheets) == count, f"{len(sheets)} sheets of {paper} for {count} pages"
-        assert all((round(float(w)), round(float(h))) == size for w, h in sheets), sheets[0]
+    for paper, size in chromium.PAPERS.items():
+        source = booklet.replace("</head>", f"<style>@page {{ size: {paper} }}</style></head>")
+        printed = browser.print_to_pdf("print.html", source)
+        sizes = chromium.sheet_sizes(printed)
+        assert sizes == [size] * count, f"{count} pages on {paper} take sheets of {sizes}"
         assert b"/Subtype /Image" not in printed, "something is printed as a bitmap"
 
 
@@ -50,19 +44,15 @@ def pictures(booklet):
             for width, height, body in pages]
 
 
-def glows(bar):
+def is_solid_black(bar):
     is_solid = bar.center == [0, 0, 0, 255] and bar.ink > 0.7
     assert is_solid or bar.ink == 0, "a bar is neither solid black nor faint"
     return is_solid
 
 
-def read_legend(key):
+def legend_by_ink(key):
     """Returns a function that says what a bar means, by the sample that has as much ink."""
-    inks = {"unlit": 0}
-    for meaning in ("Dead", "Working", "Can’t tell"):
-        [words] = texts(key, meaning + ":")
-        [sample] = [bar for bar in key.bars if abs(bar.y - words.y) < 8 and bar.x < words.x]
-        inks[meaning] = sample.ink
+    inks = {"unlit": 0} | {meaning: sample.ink for meaning, sample in legend_samples(key).items()}
     for a, b in itertools.combinations(inks, 2):
         assert abs(inks[a] - inks[b]) > 0.1, f"{a} and {b} look alike: {inks}"
 
@@ -104,8 +94,8 @@ def read_booklet(listed, sheets, hints, keys):
         number, level, _, seed = line.split()
         assert texts(sheet, f"Puzzle {number} · seed {seed} · {level}$")
         assert texts(key, f"Key {number} · seed {seed} · {level}$")
-        start, rows, working = solve(sheet, glows)
-        check_key(key, start, rows, working, glows, read_legend)
+        start, rows, working = solve(sheet, is_solid_black)
+        check_key(key, start, rows, working, is_solid_black, legend_by_ink(key))
         check_hints(hints, number, start, rows, working)
         starts.append(start)
         half_hours.append((start + 30) % 60 in allowed_minutes(rows, working))
@@ -116,28 +106,21 @@ def read_booklet(listed, sheets, hints, keys):
     assert max(t.right for t in firsts) + 20 < min(t.left for t in seconds), "can't cover a column"
 
 
-def check(browser, env, fonts, booklets):
+def check(browser, booklets):
     for options, (listed, puzzles, keys) in booklets.items():
-        print(f"printing --booklet {options}, in {fonts}", file=sys.stderr)
+        print(f"printing --booklet {options}, in {browser.fonts}", file=sys.stderr)
         count = int(options.split()[0])
-        check_sheets(browser, env, puzzles, count + 1)
-        check_sheets(browser, env, keys, count)
-        pages = render(browser, pictures(puzzles) + pictures(keys), env)
+        check_sheets(browser, puzzles, count + 1)
+        check_sheets(browser, keys, count)
+        pages = browser.render(pictures(puzzles) + pictures(keys))
         read_booklet(listed, pages[:count], pages[count], pages[count + 1:])
 
 
 def main():
-    browser = shutil.which("chromium") or shutil.which("chromium-browser")
-    if not browser:
-        skip("Chromium isn't installed")
-
+    installed = chromium.find_or_skip()
     booklets = {options: make(options) for options in BOOKLETS}
-    check(browser, os.environ, "this machine's fonts", booklets)
-
-    wide_fonts = only_dejavu()
-    if not wide_fonts:
-        skip("DejaVu isn't installed, so the booklets were only printed in this machine's fonts")
-    check(browser, wide_fonts, "DejaVu", booklets)
+    for browser in installed.in_each_font():
+        check(browser, booklets)
 
 
 main()

@@ -1,10 +1,10 @@
 #!/usr/bin/env python3
 """Has Chromium print a single puzzle and a key of every shape, on A4 and Letter. Each has to be whole
 on one upright sheet, and as large as fits there."""
-import itertools, os, pathlib, re, shutil, subprocess, sys, zlib
+import itertools, os, pathlib, re, subprocess, sys, zlib
 
 sys.dont_write_bytecode = True
-from browser import skip, visit
+from support import chromium
 
 # A page's height depends only on its number of pictures, and a key's on its minutes to try too.
 PAGES = {
@@ -17,9 +17,6 @@ PAGES = {
     (4, 3): "--seed 8 --level hard --key",
     (4, 4): "--seed 178 --level hard --key",
 }
-
-# Widths and heights, in points.
-PAPERS = {"A4": (595, 842), "Letter": (612, 792)}
 
 # Chromium's own, and the half inch that some other browsers leave.
 MARGINS = ["", "margin: 0.5in"]
@@ -44,28 +41,20 @@ def check_whole(printed, width, height):
 
 
 def check(browser, source, paper, margin):
-    page, pdf = pathlib.Path("print.svg").resolve(), pathlib.Path("print.pdf").resolve()
-    page.write_text(source.replace("</style>", f"@page {{ size: {paper}; {margin} }}</style>"))
-    visit(browser, page, os.environ, f"--print-to-pdf={pdf}")
-    printed = pdf.read_bytes()
-    pdf.unlink()
-
-    sheets = re.findall(rb"/MediaBox \[0 0 ([\d.]+) ([\d.]+)\]", printed)
-    sizes = [(round(float(width)), round(float(height))) for width, height in sheets]
-    assert sizes == [PAPERS[paper]], f"it takes sheets of {sizes}"
+    styled = source.replace("</style>", f"@page {{ size: {paper}; {margin} }}</style>")
+    printed = browser.print_to_pdf("print.svg", styled)
+    sizes = chromium.sheet_sizes(printed)
+    assert sizes == [chromium.PAPERS[paper]], f"it takes sheets of {sizes}"
     check_whole(printed, *map(int, re.search(r'viewBox="0 0 (\d+) (\d+)"', source).groups()))
 
 
 def main():
-    browser = shutil.which("chromium") or shutil.which("chromium-browser")
-    if not browser:
-        skip("Chromium isn't installed")
-
+    browser = chromium.find_or_skip()
     for shape, options in PAGES.items():
         subprocess.check_call([os.environ["PROGRAM"], *options.split(), "--out", "page.svg"])
         source = pathlib.Path("page.svg").read_text()
         assert (source.count('<g class="row"'), source.count(">H:")) == shape, options
-        for paper, margin in itertools.product(PAPERS, MARGINS):
+        for paper, margin in itertools.product(chromium.PAPERS, MARGINS):
             print(f"printing {options}, on {paper} {margin}", file=sys.stderr)
             check(browser, source, paper, margin)
 

@@ -1,5 +1,5 @@
-// Runs in the browser for browser.py and paper.py. It reports where each bar and text lands on a
-// page, and how the pixels there came out. It looks at no class name.
+// Runs in the browser for chromium.py. It reports where each bar and text lands on a page, and how
+// the pixels there came out. It looks at no class name.
 async function probe(source) {
   const image = new Image();
   image.src = "data:image/svg+xml," + encodeURIComponent(source);
