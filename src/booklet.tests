@@ -1,5 +1,5 @@
 import ./puzzle_sheet
-import ./reader { Reading, all_spots, read_rows, solve }
+import ./reader { Reading, minutes_to_try, only_answer, read_rows }
 
 fn places(plan: Plan) -> List<Text> { choose(plan).map(entry => "{entry.level.name} {entry.seed}") }
 
@@ -33,9 +33,8 @@ test "a level that's asked for is used throughout" {
 // The answer that a reader finds from a seed's single page, and whether it's a half-hour puzzle.
 fn read_single_page(seed: u64, level: Level) -> (Reading, Bool) {
   rows = read_rows(puzzle_sheet.draw(blind_search.make(seed, level), ""))
-  [start] = solve(rows, all_spots()) else panic("there should be just one answer")
-  decoys = solve(rows, all_spots().filter(spot => spot.digit >= 2))
-  (start, decoys.any(decoy => (decoy.minute - start.minute).abs() == 30))
+  start = only_answer(rows)
+  (start, minutes_to_try(rows).any(decoy => (decoy.minute - start.minute).abs() == 30))
 }
 
 test "the choice is the one that a setter would make by hand from the single pages" {

@@ -1,7 +1,7 @@
 import ./blind_search
 import ./hints
 import ./levels { Level }
-import ./reader { between, read_pages, read_rows, read_texts }
+import ./reader { between, read_pages, read_texts, without_clues }
 
 const climbing = Plan { count: 3, seed: 171, level: none }
 
@@ -59,14 +59,13 @@ test "every page leads to the booklet's keys" {
 // This would notice a part of an answer anywhere, such as in a comment, an id or a style.
 test "two puzzle booklets differ only in their seeds, waits, glowing bars and hints" {
   set_time_limit(120s)
-  expect without_clues(climbing) == without_clues(Plan { ..climbing, seed: 19 })
+  expect blanked_booklet(climbing) == blanked_booklet(Plan { ..climbing, seed: 19 })
 }
 
-fn without_clues(plan: Plan) -> Text {
+// The puzzle booklet without its clues, its seeds or its hints.
+fn blanked_booklet(plan: Plan) -> Text {
   entries = booklet.choose(plan)
-  source = puzzles(plan, entries)
-  var rest = source.replace("class='glowing'", "class='dark'")
-  for row in read_rows(source) { rest = rest.replace(">{row.wait} minutes<", "><") }
+  var rest = without_clues(puzzles(plan, entries))
   for entry in reverse entries {
     rest = rest.replace("seed {entry.seed}", "seed")
     rest = rest.replace(">{hints.first(entry.puzzle)}<", "><")

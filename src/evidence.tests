@@ -1,6 +1,5 @@
+import ./bars { minute_ones }
 import ./clock { Place, Segment }
-
-fn minute_ones(segment: Segment) -> Bar { Bar { place: :minute_ones, segment } }
 
 test "without evidence, every time fits" {
   expect fitting_starts([]).size == 1440

@@ -1,7 +1,8 @@
+import ./bars { one_tens_bar }
 import ./blind_search
 import ./levels { Level }
 import ./puzzle_sheet
-import ./reader { Reading, Row, all_spots, read_rows, solve }
+import ./reader { Reading, Row, only_answer, read_rows }
 
 // How often the hour has changed by each look. No puzzle lasts as long as a day.
 fn count_changes(start: Reading, rows: [Row]) -> List<Int> {
@@ -11,10 +12,10 @@ fn count_changes(start: Reading, rows: [Row]) -> List<Int> {
 fn check_hints(puzzle: Puzzle) {
   rows = read_rows(puzzle_sheet.draw(puzzle, ""))
 
-  tries = solve(rows, all_spots().filter(spot => spot.digit >= 2)).filter(start => start.hour == 0)
+  tries = reader.minutes_to_try(rows)
   expect first(puzzle) == "Try {tries.map(start => ":{start.minute.zero_pad(2)}").join(", ")}."
 
-  [start] = solve(rows, all_spots()) else panic("there should be just one answer")
+  start = only_answer(rows)
   counts = tries.map(tried => count_changes(tried, rows))
   differ = List.filled_by(rows.size, at => counts.any(count => count[at] != counts[0][at]))
   at = differ.find(true) else panic("no look tells the minutes apart")
@@ -36,6 +37,6 @@ test "a hint can have four minutes to try, with the true one first" {
 }
 
 test "a look on the stroke of midnight is in a new hour" {
-  puzzle = Puzzle.of(23 * 60 + 48, 0b1011111 << 7, [0, 1, 12]) else panic("it should make a puzzle")
+  puzzle = Puzzle.of(23 * 60 + 48, one_tens_bar, [0, 1, 12]) else panic("it should make a puzzle")
   expect second(puzzle) == "By look 3, the hour has changed once."
 }

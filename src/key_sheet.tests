@@ -2,14 +2,15 @@ import ./blind_search
 import ./levels { Level }
 import ./puzzle_sheet
 import ./reader {
-  Reading, Row, all_spots, between, could_be_dead, could_be_working, read_rows, solve,
+  Reading, Row, all_spots, between, could_be_dead, could_be_working, minutes_to_try, only_answer,
+  read_rows, solve,
 }
 
 test "the key says just what a reader can prove from the puzzle sheet" {
   set_time_limit(120s)
   puzzle = blind_search.make(each(1, 5, 6), each(Level.all))
   rows = read_rows(puzzle_sheet.draw(puzzle, ""))
-  [start] = solve(rows, all_spots()) else panic("there should be just one answer")
+  start = only_answer(rows)
   times = reader.readings(start, rows)
 
   (upper_part, some(findings)) =
@@ -58,8 +59,7 @@ test "the key tries every minute that a reader would have to" {
   set_time_limit(120s)
   puzzle = blind_search.make(each(1, 5), each(Level.all))
   key = draw(puzzle, "")
-  minute_spots = all_spots().filter(spot => spot.digit >= 2)
-  minutes = solve(read_rows(key), minute_spots).filter(start => start.hour == 0)
+  minutes = minutes_to_try(read_rows(key))
 
   expect key.count(">H:") == minutes.size and key.count("No hour fits.") == minutes.size - 1
   for start in minutes { expect key.contains(">H:{start.minute.zero_pad(2)} → ") }
@@ -102,8 +102,7 @@ test "the reasoning is right with three or four minutes to try" {
 fn check_reasoning(key: Str) {
   rows = read_rows(key)
   answers = solve(rows, all_spots())
-  minute_spots = all_spots().filter(spot => spot.digit >= 2)
-  minutes = solve(rows, minute_spots).filter(start => start.hour == 0)
+  minutes = minutes_to_try(rows)
 
   expect key.contains("the minute digits allow {minutes.size} starts.")
   expect reader.read_trials(key) == minutes.map(start => expected_trial(start, rows, answers))

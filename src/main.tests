@@ -4,6 +4,10 @@ import ./reader
 
 fn with_tool(scene: fn()) { scenarios.run(main, autostart: false, scene) }
 
+fn saved(path: Str) -> Text { read_file(path) else panic("it wasn't saved") }
+
+fn answer_to(sheet: Str) -> Text { reader.only_answer(reader.read_rows(sheet)).text() }
+
 test "it prints a puzzle, or saves the same one" with scenarios {
   with_tool(() => {
     printed = run_command("--seed 1 --level easy")
@@ -43,8 +47,7 @@ test "the key belongs to the puzzle with the same seed and level" with scenarios
     key = run_command("--seed 2 --level easy --key").stdout
     expect sheet.contains("Puzzle · seed 2 · easy") and key.contains("Key · seed 2 · easy")
 
-    [start] = reader.solve(reader.read_rows(sheet), reader.all_spots()) else panic("no one answer")
-    expect key.contains("The first look was at {start.text()}.")
+    expect key.contains("The first look was at {answer_to(sheet)}.")
   })
 }
 
@@ -146,12 +149,11 @@ test "a loose page of a random booklet says how to make its keys" with scenarios
   set_time_limit(120s)
   with_tool(() => {
     made = run_command("--booklet 2 --level easy --out puzzles.html")
-    sheet = reader.read_pages(read_file("puzzles.html") else panic("it wasn't saved"))[1]
+    sheet = reader.read_pages(saved("puzzles.html"))[1]
     expect run_command(reader.between(sheet, "Its keys: ", "<")) == made
 
-    key = reader.read_pages(read_file("keys.html") else panic("it wasn't saved"))[1]
-    [start] = reader.solve(reader.read_rows(sheet), reader.all_spots()) else panic("no one answer")
-    expect key.contains("The first look was at {start.text()}.")
+    key = reader.read_pages(saved("keys.html"))[1]
+    expect key.contains("The first look was at {answer_to(sheet)}.")
   })
 }
 
@@ -188,13 +190,6 @@ test "a crash or a failing disk never leaves half a booklet" with scenarios {
     check_all_or_nothing("--booklet 1 --seed 7 --out puzzles.html")
   })
 }
-
-fn answer_to(sheet: Str) -> Text {
-  [start] = reader.solve(reader.read_rows(sheet), reader.all_spots()) else panic("no one answer")
-  start.text()
-}
-
-fn saved(path: Str) -> Text { read_file(path) else panic("it wasn't saved") }
 
 test "the answer is the start that was chosen" with scenarios {
   set_time_limit(120s)
@@ -284,8 +279,7 @@ test "a start that no level has prints no page" with scenarios {
 // For each picture, whether it shows its true time with no bar missing.
 fn whole_pictures(sheet: Str) -> List<Bool> {
   rows = reader.read_rows(sheet)
-  [start] = reader.solve(rows, reader.all_spots()) else panic("no one answer")
-  times = reader.readings(start, rows)
+  times = reader.readings(reader.only_answer(rows), rows)
   List.filled_by(rows.size, at => {
     reader.all_spots().all(spot => rows[at].glows(spot) == times[at].lights(spot))
   })

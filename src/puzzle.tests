@@ -1,13 +1,9 @@
-import ./clock { Segment }
+import ./bars { minute_tens, one_tens_bar }
 
-fn minute_tens(segment: Segment) -> Bar { Bar { place: :minute_tens, segment } }
-
-// Only the upper right bar of the minutes' tens works.
-const faults: Bars = (0b1011111 << 7)
 const start: Time = 23 * 60 + 48
 
 test "a puzzle can pass midnight" {
-  puzzle = Puzzle.of(start, faults, [0, 1, 12]) else panic("it should make a puzzle")
+  puzzle = Puzzle.of(start, one_tens_bar, [0, 1, 12]) else panic("it should make a puzzle")
   expect [0, 1, 2].map(at => clock.format(puzzle.time(at))) == ["23:48", "23:49", "00:00"]
   expect [1, 2].map(at => puzzle.wait_before(at)) == [1, 11]
 }
@@ -15,8 +11,8 @@ test "a puzzle can pass midnight" {
 test "the key keeps quiet about a dead bar that no picture calls for" {
   // The hour's tens are 2 and then 2 again, so their upper left bar is never lit.
   hidden = Bar { place: :hour_tens, segment: :upper_left }
-  puzzle =
-    Puzzle.of(start - 60, faults | hidden.mask(), [0, 1, 12]) else panic("it should make a puzzle")
+  puzzle = Puzzle.of(start - 60, one_tens_bar | hidden.mask(), [0, 1, 12])
+    else panic("it should make a puzzle")
   expect puzzle.verdict(hidden) == :unknown
   expect puzzle.verdict(minute_tens(:middle)) == :dead
   expect puzzle.verdict(minute_tens(:upper_right)) == :working
@@ -24,8 +20,8 @@ test "the key keeps quiet about a dead bar that no picture calls for" {
 
 test "pictures that fit two starting times are refused" {
   // The hour could also be 03.
-  expect rollover.is_needed(start - 600, watch(start - 600, faults, [0, 1, 12]))
-  expect Puzzle.of(start - 600, faults, [0, 1, 12]) is none
+  expect rollover.is_needed(start - 600, watch(start - 600, one_tens_bar, [0, 1, 12]))
+  expect Puzzle.of(start - 600, one_tens_bar, [0, 1, 12]) is none
 }
 
 test "pictures that don't need the rollover are refused" {
@@ -48,9 +44,9 @@ test "pictures whose first shows the answer with no bar missing are refused" {
 }
 
 test "moments that are missing, tied, out of order or late to start are refused" {
-  expect Puzzle.of(start, faults, []) is none
-  expect Puzzle.of(start, faults, [0]) is none
-  expect Puzzle.of(start, faults, [0, 1, 1, 12]) is none
-  expect Puzzle.of(start, faults, [0, 12, 1]) is none
-  expect Puzzle.of(start - 1, faults, [1, 2, 13]) is none
+  expect Puzzle.of(start, one_tens_bar, []) is none
+  expect Puzzle.of(start, one_tens_bar, [0]) is none
+  expect Puzzle.of(start, one_tens_bar, [0, 1, 1, 12]) is none
+  expect Puzzle.of(start, one_tens_bar, [0, 12, 1]) is none
+  expect Puzzle.of(start - 1, one_tens_bar, [1, 2, 13]) is none
 }

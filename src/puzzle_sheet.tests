@@ -1,7 +1,10 @@
 import ./blind_search
 import ./chosen_start
 import ./levels { Level }
-import ./reader { Row, all_spots, must_be_dead, read_rows, readings, solve }
+import ./reader {
+  Row, all_spots, hour_spots, minute_spots, must_be_dead, only_answer, read_rows, readings, solve,
+  without_clues,
+}
 
 fn without(rows: [Row], at: Size) -> List<Row> {
   var others = copy rows
@@ -28,18 +31,16 @@ test "so does the reader of a puzzle whose start was chosen" {
 fn check_solving(puzzle: Puzzle, level: Level) {
   rows = read_rows(draw(puzzle, ""))
 
-  [start] = solve(rows, all_spots()) else panic("there should be just one answer")
+  start = only_answer(rows)
   expect start.text() == clock.format(puzzle.start)
   expect readings(start, rows).any(time => time.hour != start.hour)
   for at in 0..rows.size { expect solve(without(rows, at), all_spots()).size > 1 }
 
-  minute_spots = all_spots().filter(spot => spot.digit >= 2)
-  dead = must_be_dead(start, rows, minute_spots)
-  expect solve(rows, minute_spots).any(decoy => must_be_dead(decoy, rows, minute_spots) != dead)
+  dead = must_be_dead(start, rows, minute_spots())
+  expect solve(rows, minute_spots()).any(decoy => must_be_dead(decoy, rows, minute_spots()) != dead)
 
   if level == :hard {
-    hour_spots = all_spots().filter(spot => spot.digit < 2)
-    expect solve(rows, hour_spots).any(decoy => decoy.hour != start.hour)
+    expect solve(rows, hour_spots()).any(decoy => decoy.hour != start.hour)
   }
 }
 
@@ -61,12 +62,6 @@ test "two sheets differ only in their waits and in which bars glow" {
   level = each(Level.all)
   sheets = [0, 1, 3].map(seed => without_clues(draw(blind_search.make(u64(seed), level), "")))
   expect sheets[0] == sheets[1] and sheets[0] == sheets[2]
-}
-
-fn without_clues(sheet: Str) -> Text {
-  var rest = sheet.replace("class='glowing'", "class='dark'")
-  for row in read_rows(sheet) { rest = rest.replace(">{row.wait} minutes<", "><") }
-  rest
 }
 
 test "the chart shows the digits that the clock uses" {

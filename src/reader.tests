@@ -19,6 +19,10 @@ pub fn all_spots() -> List<Spot> {
   List.filled_by(28, at => Spot { digit: at / 7, letter: "abcdefg"[at % 7] })
 }
 
+pub fn hour_spots() -> List<Spot> { all_spots().filter(spot => spot.digit < 2) }
+
+pub fn minute_spots() -> List<Spot> { all_spots().filter(spot => spot.digit >= 2) }
+
 pub fn between(text: Str, before: Str, after: Str) -> Text {
   (_, some(rest)) = text.cut_text(before) else panic("a part of the page is missing")
   rest.cut_text(after).0
@@ -131,9 +135,26 @@ pub fn solve(rows: [Row], spots: [Spot]) -> List<Reading> {
   })
 }
 
+pub fn only_answer(rows: [Row]) -> Reading {
+  [start] = solve(rows, all_spots()) else panic("there should be just one answer")
+  start
+}
+
+// The starts that the minute digits allow, each as a time in hour 0.
+pub fn minutes_to_try(rows: [Row]) -> List<Reading> {
+  solve(rows, minute_spots()).filter(start => start.hour == 0)
+}
+
 pub fn must_be_dead(start: Reading, rows: [Row], spots: [Spot]) -> List<Spot> {
   times = readings(start, rows)
   spots.filter(spot => not could_be_working(spot, times, rows))
+}
+
+// A puzzle's or a booklet's source, with no bar glowing and no waits.
+pub fn without_clues(source: Str) -> Text {
+  var rest = source.replace("class='glowing'", "class='dark'")
+  for row in read_rows(source) { rest = rest.replace(">{row.wait} minutes<", "><") }
+  rest
 }
 
 // The source of each page of a booklet.

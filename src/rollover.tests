@@ -1,10 +1,5 @@
-import ./clock { Bar, Segment }
+import ./bars { minute_ones, one_tens_bar }
 import ./evidence { watch }
-
-fn minute_tens(segment: Segment) -> Bars { Bar { place: :minute_tens, segment }.mask() }
-
-// Only the upper right bar of the minutes' tens works. It's lit from :00 to :49, and then dark.
-const one_tens_bar: Bars = (0b1111111 << 7) & ~minute_tens(:upper_right)
 
 test "a working clock doesn't need the rollover" {
   glimpses = watch(22 * 60 + 48, 0, [0, 12, 34])
@@ -28,7 +23,7 @@ test "a decoy isn't enough if the minutes never roll over" {
 test "a decoy may take an unlit bar for a dead one" {
   // With its top dead, the 5 could be a 6, an 8 or a 9 with more bars dead.
   start = 22 * 60 + 25
-  glimpses = watch(start, Bar { place: :minute_ones, segment: :top }.mask(), [0, 60])
+  glimpses = watch(start, minute_ones(:top).mask(), [0, 60])
   expect fitting_minutes(glimpses) == [25, 26, 28, 29]
   expect is_needed(start, glimpses)
 }
