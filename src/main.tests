@@ -8,6 +8,27 @@ fn saved(path: Str) -> Text { read_file(path) else panic("it wasn't saved") }
 
 fn answer_to(sheet: Str) -> Text { reader.only_answer(reader.read_rows(sheet)).text() }
 
+// For each picture, whether it shows its true time with no bar missing.
+fn whole_pictures(sheet: Str) -> List<Bool> {
+  rows = reader.read_rows(sheet)
+  times = reader.readings(reader.only_answer(rows), rows)
+  List.filled_by(rows.size, at => {
+    reader.all_spots().all(spot => rows[at].glows(spot) == times[at].lights(spot))
+  })
+}
+
+// The level and seed of each puzzle in a booklet's list.
+fn listed_puzzles(list: Str) -> List<Text> {
+  list.lines().filter(line => line[0].is_digit()).map(line => "{line.cut(' ').1 else ""}")
+}
+
+fn expect_refusal(arguments: Str, complaint: Str) {
+  refused = run_command(arguments)
+  expect refused.exit_code == 2 and refused.stdout == "" and refused.stderr.contains(complaint)
+}
+
+// Single pages
+
 test "it prints a puzzle, or saves the same one" with scenarios {
   with_tool(() => {
     printed = run_command("--seed 1 --level easy")
@@ -51,145 +72,27 @@ test "the key belongs to the puzzle with the same seed and level" with scenarios
   })
 }
 
-test "a key to a random puzzle that nobody has seen is refused" with scenarios {
-  with_tool(() => {
-    refused = run_command("--key")
-    expect refused.exit_code == 2 and refused.stdout == ""
-    expect refused.stderr.contains("--key needs the --seed")
-  })
-}
-
-test "a wrong option is refused" with scenarios {
-  (arguments, complaint) = each(
-    ("--level cruel", "--level"),
-    ("--seed 7 --level cruel", "--level"),
-    ("--seed -1", "--seed"),
-    ("--seed 18446744073709551616", "--seed"),
-    ("extra", "operands"),
-  )
-
-  with_tool(() => {
-    refused = run_command(arguments)
-    expect refused.exit_code == 2 and refused.stdout == "" and refused.stderr.contains(complaint)
-  })
-}
-
-test "a file that can't be saved is reported" with scenarios {
-  with_tool(() => {
-    expect run_command("-s 1 -l easy -o missing/puzzle.svg") == CommandResult {
-      exit_code: 1,
-      stderr: "motel-clock: \"missing/puzzle.svg\": no such file or folder\n",
-    }
-  })
-}
-
-test "it saves a booklet or its keys, and lists the puzzles and the next seed" with scenarios {
+test "the first picture lacks a bar of the answer, and the key gives that answer" with scenarios {
   set_time_limit(120s)
-  (arguments, puzzles, next) = each(
-    (
-      "--booklet 5 --seed 7",
-      "1 easy seed 7\n2 easy seed 10\n3 medium seed 11\n4 medium seed 19\n5 hard seed 20\n",
-      21,
-    ),
-    ("--booklet 3 --seed 171", "1 easy seed 171\n2 medium seed 173\n3 hard seed 175\n", 176),
-    (
-      "--booklet 3 --seed 18446744073709551615 --level easy",
-      "1 easy seed 18446744073709551615\n2 easy seed 3\n3 easy seed 4\n",
-      5,
-    ),
-    ("--booklet 2 --seed 178 --level hard", "1 hard seed 178\n2 hard seed 179\n", 180),
-    (
-      "--booklet 1 --seed 18446744073709551615 --level easy",
-      "1 easy seed 18446744073709551615\n",
-      0,
-    ),
-  )
-
-  list = "{puzzles}next booklet: --seed {next}\n"
+  arguments = each("--seed 887", "--seed 3240", "--start 21:11 --seed 209")
   with_tool(() => {
-    expect run_command("{arguments} --out puzzles.html") == CommandResult { stdout: list }
-    expect run_command("{arguments} --key --out keys.html") == CommandResult { stdout: list }
+    expect run_command("{arguments} --level easy --out puzzle.svg") == CommandResult {}
+    expect not whole_pictures(saved("puzzle.svg"))[0]
+
+    answer = answer_to(saved("puzzle.svg"))
+    if arguments.contains("--start") { expect answer == "21:11" }
+    key = run_command("{arguments} --level easy --key").stdout
+    expect key.contains("The first look was at {answer}.")
   })
 }
 
-type FewPuzzles = Int where 1 <= it <= 3
-
-// The level and seed of each puzzle in a booklet's list.
-fn listed_puzzles(list: Str) -> List<Text> {
-  list.lines().filter(line => line[0].is_digit()).map(line => "{line.cut(' ').1 else ""}")
-}
-
-test "a setter who follows the list gets fresh puzzles" (seed: u64, count: FewPuzzles)
-    with scenarios {
-  set_time_limit(120s)
-  command = "--booklet {count} --level easy --out puzzles.html"
+test "a later picture may be whole" with scenarios {
   with_tool(() => {
-    this_week = run_command("{command} --seed {seed}").stdout
-    expect this_week.contains("\nnext booklet: ")
-
-    next_week = run_command("{command} {reader.between(this_week, "next booklet: ", "\n")}").stdout
-    expect Set.of(listed_puzzles(this_week + next_week)).size == 2 * count
+    expect whole_pictures(run_command("--seed 1215 --level easy").stdout) == [false, false, true]
   })
 }
 
-test "it saves the booklet of the count, seed and level that it was asked for" with scenarios {
-  set_time_limit(120s)
-  (arguments, level) = each(("", none), ("-l medium", some(Level.medium)))
-  plan = Plan { count: 2, seed: 171, level }
-  entries = booklet.choose(plan)
-  with_tool(() => {
-    _ = run_command("--booklet 2 -s 171 {arguments} -o puzzles.html")
-    _ = run_command("--booklet 2 -s 171 {arguments} -k -o keys.html")
-    expect read_file("puzzles.html") == booklet_pages.puzzles(plan, entries)
-    expect read_file("keys.html") == booklet_pages.keys(plan, entries)
-  })
-}
-
-test "a loose page of a random booklet says how to make its keys" with scenarios {
-  set_time_limit(120s)
-  with_tool(() => {
-    made = run_command("--booklet 2 --level easy --out puzzles.html")
-    sheet = reader.read_pages(saved("puzzles.html"))[1]
-    expect run_command(reader.between(sheet, "Its keys: ", "<")) == made
-
-    key = reader.read_pages(saved("keys.html"))[1]
-    expect key.contains("The first look was at {answer_to(sheet)}.")
-  })
-}
-
-test "a booklet with a wrong count, no file, or keys but no seed is refused" with scenarios {
-  (arguments, complaint) = each(
-    ("--booklet 25 --seed 7 --out puzzles.html", "--booklet"),
-    ("--booklet 0 --seed 7 --out puzzles.html", "--booklet"),
-    ("--booklet -1 --seed 7 --out puzzles.html", "--booklet"),
-    ("--booklet few --seed 7 --out puzzles.html", "--booklet"),
-    ("--booklet 3 --seed 7", "--out"),
-    ("--booklet 3 --key --out puzzles.html", "--key needs the --seed"),
-  )
-
-  with_tool(() => {
-    refused = run_command(arguments)
-    expect refused.exit_code == 2 and refused.stdout == "" and refused.stderr.contains(complaint)
-    expect read_file("puzzles.html") is none
-  })
-}
-
-test "a booklet that can't be saved is reported, and isn't listed" with scenarios {
-  with_tool(() => {
-    expect run_command("--booklet 1 --seed 7 --out missing/puzzles.html") == CommandResult {
-      exit_code: 1,
-      stderr: "motel-clock: \"missing/puzzles.html\": no such file or folder\n",
-    }
-  })
-}
-
-test "a crash or a failing disk never leaves half a booklet" with scenarios {
-  set_time_limit(120s)
-  with_tool(() => {
-    write_file("puzzles.html", "last week's booklet")
-    check_all_or_nothing("--booklet 1 --seed 7 --out puzzles.html")
-  })
-}
+// A chosen start
 
 test "the answer is the start that was chosen" with scenarios {
   set_time_limit(120s)
@@ -230,6 +133,118 @@ test "a random puzzle with a chosen start names the seed that makes it again" wi
   })
 }
 
+// Booklets
+
+test "it saves a booklet or its keys, and lists the puzzles and the next seed" with scenarios {
+  set_time_limit(120s)
+  (arguments, puzzles, next) = each(
+    (
+      "--booklet 5 --seed 7",
+      "1 easy seed 7\n2 easy seed 10\n3 medium seed 11\n4 medium seed 19\n5 hard seed 20\n",
+      21,
+    ),
+    ("--booklet 3 --seed 171", "1 easy seed 171\n2 medium seed 173\n3 hard seed 175\n", 176),
+    (
+      "--booklet 3 --seed 18446744073709551615 --level easy",
+      "1 easy seed 18446744073709551615\n2 easy seed 3\n3 easy seed 4\n",
+      5,
+    ),
+    ("--booklet 2 --seed 178 --level hard", "1 hard seed 178\n2 hard seed 179\n", 180),
+    (
+      "--booklet 1 --seed 18446744073709551615 --level easy",
+      "1 easy seed 18446744073709551615\n",
+      0,
+    ),
+  )
+
+  list = "{puzzles}next booklet: --seed {next}\n"
+  with_tool(() => {
+    expect run_command("{arguments} --out puzzles.html") == CommandResult { stdout: list }
+    expect run_command("{arguments} --key --out keys.html") == CommandResult { stdout: list }
+  })
+}
+
+test "it saves the booklet of the count, seed and level that it was asked for" with scenarios {
+  set_time_limit(120s)
+  (arguments, level) = each(("", none), ("-l medium", some(Level.medium)))
+  plan = Plan { count: 2, seed: 171, level }
+  entries = booklet.choose(plan)
+  with_tool(() => {
+    _ = run_command("--booklet 2 -s 171 {arguments} -o puzzles.html")
+    _ = run_command("--booklet 2 -s 171 {arguments} -k -o keys.html")
+    expect read_file("puzzles.html") == booklet_pages.puzzles(plan, entries)
+    expect read_file("keys.html") == booklet_pages.keys(plan, entries)
+  })
+}
+
+test "a loose page of a random booklet says how to make its keys" with scenarios {
+  set_time_limit(120s)
+  with_tool(() => {
+    made = run_command("--booklet 2 --level easy --out puzzles.html")
+    sheet = reader.read_pages(saved("puzzles.html"))[1]
+    expect run_command(reader.between(sheet, "Its keys: ", "<")) == made
+
+    key = reader.read_pages(saved("keys.html"))[1]
+    expect key.contains("The first look was at {answer_to(sheet)}.")
+  })
+}
+
+test "hint 2 counts the hour's changes up to the first look where that helps" with scenarios {
+  set_time_limit(120s)
+  (arguments, expected) = each(
+    (
+      "--booklet 4 --seed 0 --level hard",
+      "By look 4, the hour has changed 4 times.|By look 3, the hour has changed 3 times.|"
+        + "By look 2, the hour has changed twice.|By look 2, the hour has changed twice.",
+    ),
+    (
+      "--booklet 3 --seed 27",
+      "By look 2, the hour has not changed.|By look 3, the hour has not changed.|"
+        + "By look 2, the hour has changed once.",
+    ),
+  )
+
+  with_tool(() => {
+    expect run_command("{arguments} --out puzzles.html").exit_code == 0
+    last_page = reader.read_pages(saved("puzzles.html")).last() else panic("it has no page")
+    expect reader.read_texts(last_page).filter(text => text.contains(" hour ")).join("|")
+      == expected
+  })
+}
+
+type FewPuzzles = Int where 1 <= it <= 3
+
+test "a setter who follows the list gets fresh puzzles" (seed: u64, count: FewPuzzles)
+    with scenarios {
+  set_time_limit(120s)
+  command = "--booklet {count} --level easy --out puzzles.html"
+  with_tool(() => {
+    this_week = run_command("{command} --seed {seed}").stdout
+    expect this_week.contains("\nnext booklet: ")
+
+    next_week = run_command("{command} {reader.between(this_week, "next booklet: ", "\n")}").stdout
+    expect Set.of(listed_puzzles(this_week + next_week)).size == 2 * count
+  })
+}
+
+// Runs that are refused
+
+test "a wrong option is refused" with scenarios {
+  (arguments, complaint) = each(
+    ("--level cruel", "--level"),
+    ("--seed 7 --level cruel", "--level"),
+    ("--seed -1", "--seed"),
+    ("--seed 18446744073709551616", "--seed"),
+    ("extra", "operands"),
+  )
+
+  with_tool(() => expect_refusal(arguments, complaint))
+}
+
+test "a key to a random puzzle that nobody has seen is refused" with scenarios {
+  with_tool(() => expect_refusal("--key", "--key needs the --seed"))
+}
+
 test "a start in the wrong form, or with the wrong options, is refused" with scenarios {
   (arguments, complaint) = each(
     ("--start 24:00 --seed 7", "--start"),
@@ -243,8 +258,7 @@ test "a start in the wrong form, or with the wrong options, is refused" with sce
   )
 
   with_tool(() => {
-    refused = run_command(arguments)
-    expect refused.exit_code == 2 and refused.stdout == "" and refused.stderr.contains(complaint)
+    expect_refusal(arguments, complaint)
     expect read_file("page") is none
   })
 }
@@ -270,60 +284,49 @@ test "a start that its level can't have is refused, with the levels that can" wi
 }
 
 test "a start that no level has prints no page" with scenarios {
-  with_tool(() => {
-    refused = run_command("--start 12:00 --seed 7")
-    expect refused.exit_code == 2 and refused.stdout == "" and refused.stderr.contains("another")
-  })
+  with_tool(() => expect_refusal("--start 12:00 --seed 7", "another"))
 }
 
-// For each picture, whether it shows its true time with no bar missing.
-fn whole_pictures(sheet: Str) -> List<Bool> {
-  rows = reader.read_rows(sheet)
-  times = reader.readings(reader.only_answer(rows), rows)
-  List.filled_by(rows.size, at => {
-    reader.all_spots().all(spot => rows[at].glows(spot) == times[at].lights(spot))
-  })
-}
-
-test "the first picture lacks a bar of the answer, and the key gives that answer" with scenarios {
-  set_time_limit(120s)
-  arguments = each("--seed 887", "--seed 3240", "--start 21:11 --seed 209")
-  with_tool(() => {
-    expect run_command("{arguments} --level easy --out puzzle.svg") == CommandResult {}
-    expect not whole_pictures(saved("puzzle.svg"))[0]
-
-    answer = answer_to(saved("puzzle.svg"))
-    if arguments.contains("--start") { expect answer == "21:11" }
-    key = run_command("{arguments} --level easy --key").stdout
-    expect key.contains("The first look was at {answer}.")
-  })
-}
-
-test "a later picture may be whole" with scenarios {
-  with_tool(() => {
-    expect whole_pictures(run_command("--seed 1215 --level easy").stdout) == [false, false, true]
-  })
-}
-
-test "hint 2 counts the hour's changes up to the first look where that helps" with scenarios {
-  set_time_limit(120s)
-  (arguments, expected) = each(
-    (
-      "--booklet 4 --seed 0 --level hard",
-      "By look 4, the hour has changed 4 times.|By look 3, the hour has changed 3 times.|"
-        + "By look 2, the hour has changed twice.|By look 2, the hour has changed twice.",
-    ),
-    (
-      "--booklet 3 --seed 27",
-      "By look 2, the hour has not changed.|By look 3, the hour has not changed.|"
-        + "By look 2, the hour has changed once.",
-    ),
+test "a booklet with a wrong count, no file, or keys but no seed is refused" with scenarios {
+  (arguments, complaint) = each(
+    ("--booklet 25 --seed 7 --out puzzles.html", "--booklet"),
+    ("--booklet 0 --seed 7 --out puzzles.html", "--booklet"),
+    ("--booklet -1 --seed 7 --out puzzles.html", "--booklet"),
+    ("--booklet few --seed 7 --out puzzles.html", "--booklet"),
+    ("--booklet 3 --seed 7", "--out"),
+    ("--booklet 3 --key --out puzzles.html", "--key needs the --seed"),
   )
 
   with_tool(() => {
-    expect run_command("{arguments} --out puzzles.html").exit_code == 0
-    last_page = reader.read_pages(saved("puzzles.html")).last() else panic("it has no page")
-    expect reader.read_texts(last_page).filter(text => text.contains(" hour ")).join("|")
-      == expected
+    expect_refusal(arguments, complaint)
+    expect read_file("puzzles.html") is none
+  })
+}
+
+// Files that can't be saved
+
+test "a file that can't be saved is reported" with scenarios {
+  with_tool(() => {
+    expect run_command("-s 1 -l easy -o missing/puzzle.svg") == CommandResult {
+      exit_code: 1,
+      stderr: "motel-clock: \"missing/puzzle.svg\": no such file or folder\n",
+    }
+  })
+}
+
+test "a booklet that can't be saved is reported, and isn't listed" with scenarios {
+  with_tool(() => {
+    expect run_command("--booklet 1 --seed 7 --out missing/puzzles.html") == CommandResult {
+      exit_code: 1,
+      stderr: "motel-clock: \"missing/puzzles.html\": no such file or folder\n",
+    }
+  })
+}
+
+test "a crash or a failing disk never leaves half a booklet" with scenarios {
+  set_time_limit(120s)
+  with_tool(() => {
+    write_file("puzzles.html", "last week's booklet")
+    check_all_or_nothing("--booklet 1 --seed 7 --out puzzles.html")
   })
 }
