@@ -1,22 +1,6 @@
 import ./puzzle_sheet
 import ./reader { Reading, minutes_to_try, only_answer, read_rows }
 
-fn places(plan: Plan) -> List<Text> { choose(plan).map(entry => "{entry.level.name} {entry.seed}") }
-
-// These pin booklets that people may have printed, since their keys are made from the plan.
-test "a plan always gives the same puzzles" {
-  set_time_limit(120s)
-  expect places(Plan { count: 5, seed: 7, level: none })
-    == ["easy 7", "easy 10", "medium 11", "medium 19", "hard 20"]
-  expect places(Plan { count: 3, seed: 171, level: none }) == ["easy 171", "medium 173", "hard 175"]
-  expect places(Plan { count: 2, seed: 178, level: :hard }) == ["hard 178", "hard 179"]
-}
-
-test "after the largest seed comes 0" {
-  expect places(Plan { count: 3, seed: u64.max_value(), level: :easy })
-    == ["easy 18446744073709551615", "easy 3", "easy 4"]
-}
-
 test "the levels climb in equal shares, and what's left over goes to easy and then medium" {
   plan = Plan { count: each(1..=24), seed: 0, level: none }
   dealt = List.filled_by(plan.count, at => Level.all[at % 3]).sorted_by(level => Int(level))
@@ -53,5 +37,5 @@ test "the choice is the one that a setter would make by hand from the single pag
     seed += 1
   }
 
-  expect places(plan) == expected
+  expect choose(plan).map(entry => "{entry.level.name} {entry.seed}") == expected
 }

@@ -135,6 +135,8 @@ test "a random puzzle with a chosen start names the seed that makes it again" wi
 
 // Booklets
 
+// These also pin booklets that people may have printed, two of which reach the largest seed.
+// test/printed.sh pins others, on the built program.
 test "it saves a booklet or its keys, and lists the puzzles and the next seed" with scenarios {
   set_time_limit(120s)
   (arguments, puzzles, next) = each(

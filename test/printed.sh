@@ -4,7 +4,7 @@
 set -eu
 
 # Takes a level, its checksum, and any other options.
-check() {
+check_puzzles() {
   for seed in $(seq 0 17) 999999 18446744073709551615; do
     "$PROGRAM" --seed "$seed" --level "$1" ${3-}
   done > sheets
@@ -16,40 +16,35 @@ check() {
   fi
 }
 
-check easy "2266158812 24799"
-check medium "1147450831 32287"
-check hard "617822425 31879"
-check easy "2321528383 24754" "--start 00:00"
-check easy "2746456087 24196" "--start 21:11"  # Here the sieve offers whole first pictures.
-check medium "2605756767 32252" "--start 04:17"
-check hard "849799893 31745" "--start 18:45"
+check_puzzles easy "2266158812 24799"
+check_puzzles medium "1147450831 32287"
+check_puzzles hard "617822425 31879"
+check_puzzles easy "2321528383 24754" "--start 00:00"
+check_puzzles easy "2746456087 24196" "--start 21:11"  # Here the sieve offers whole first pictures.
+check_puzzles medium "2605756767 32252" "--start 04:17"
+check_puzzles hard "849799893 31745" "--start 18:45"
 
-# A booklet's keys are made again too, from its count, its seed and any level.
-"$PROGRAM" --booklet 24 --seed 7 --out puzzles.html > list
-found=$(head -n 24 list | cut -d ' ' -f 4 | paste -s -d ' ' -)
-if [ "$found" != "7 10 11 14 15 18 19 20 21 22 23 35 36 37 38 94 95 97 98 99 101 102 107 108" ]; then
-  echo "The booklet of 24 from seed 7 now has other puzzles: $found." >&2
-  exit 1
-fi
+# A booklet's keys are made again too, from its count, its seed and any level. This takes its
+# options, the seeds of its easy, medium and hard puzzles, and the next booklet's seed.
+check_booklet() {
+  {
+    for seed in $2; do echo "easy seed $seed"; done
+    for seed in $3; do echo "medium seed $seed"; done
+    for seed in $4; do echo "hard seed $seed"; done
+  } | awk '{ print NR, $0 }' > pinned
+  echo "next booklet: --seed $5" >> pinned
 
-# Takes a booklet's options, and its list with a comma after each line.
-check_list() {
-  "$PROGRAM" $1 --out puzzles.html > list
-  found=$(tr '\n' , < list)
-  if [ "$found" != "$2" ]; then
-    echo "The list of $1 is now: $found" >&2
+  "$PROGRAM" $1 --out booklet.html > list
+  if ! diff pinned list >&2; then
+    echo "The list of $1 has changed." >&2
     exit 1
   fi
 }
 
-check_list "--booklet 4 --seed 0 --level hard" \
-  "1 hard seed 0,2 hard seed 1,3 hard seed 6,4 hard seed 7,next booklet: --seed 8,"
-check_list "--booklet 12 --seed 7" "1 easy seed 7,2 easy seed 10,3 easy seed 11,4 easy seed 14,\
-5 medium seed 15,6 medium seed 19,7 medium seed 20,8 medium seed 22,\
-9 hard seed 23,10 hard seed 24,11 hard seed 25,12 hard seed 26,next booklet: --seed 27,"
-check_list "--booklet 3 --seed 27" \
-  "1 easy seed 27,2 medium seed 28,3 hard seed 29,next booklet: --seed 30,"
-check_list "--booklet 4 -s 7 -k" \
-  "1 easy seed 7,2 easy seed 10,3 medium seed 11,4 hard seed 13,next booklet: --seed 14,"
-check_list "--booklet 3 --seed 7 --level medium" \
-  "1 medium seed 7,2 medium seed 19,3 medium seed 20,next booklet: --seed 21,"
+check_booklet "--booklet 24 --seed 7" \
+  "7 10 11 14 15 18 19 20" "21 22 23 35 36 37 38 94" "95 97 98 99 101 102 107 108" 109
+check_booklet "--booklet 12 --seed 7" "7 10 11 14" "15 19 20 22" "23 24 25 26" 27
+check_booklet "--booklet 4 -s 7 -k" "7 10" "11" "13" 14
+check_booklet "--booklet 3 --seed 27" "27" "28" "29" 30
+check_booklet "--booklet 3 --seed 7 --level medium" "" "7 19 20" "" 21
+check_booklet "--booklet 4 --seed 0 --level hard" "" "" "0 1 6 7" 8
