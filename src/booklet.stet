@@ -119,5 +119,5 @@ fn can_follow(earlier: [Entry], puzzle: Puzzle) -> Bool {
 fn is_half_hour(puzzle: Puzzle) -> Bool {
   claim result == has_half_hour_decoy(puzzle)
 
-  rollover.fitting_minutes(puzzle.glimpses).has((puzzle.start + 30) % 60)
+  puzzle.minutes_to_try().has((puzzle.start + 30) % 60)
 }

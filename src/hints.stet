@@ -1,22 +1,7 @@
 // Two hints for a reader who is stuck.
-import ./clock { Time, minute_bars }
+import ./clock { Time }
 import ./puzzle { Puzzle, only_the_carry_settles_it }
-import ./rollover { fits_part, rollovers }
-
-// The first hint. Its minutes are in order, so that nothing marks the true one.
-pub fn minutes_to_try(puzzle: Puzzle) -> List<Time> {
-  claim every minute: Time {
-    result.has(minute) == (minute < 60 and fits_part(minute_bars, minute, puzzle.glimpses))
-  }
-
-  claim every at in 1..result.size { result[at - 1] < result[at] }
-
-  // It never leads away from the answer, and never gives the minute away.
-  claim result.has(puzzle.start % 60) and result.size >= 2
-
-  proof rollover.true_minute_fits(puzzle.start, puzzle.glimpses)
-  rollover.fitting_minutes(puzzle.glimpses)
-}
+import ./rollover { rollovers }
 
 // How often the hour has changed by this look, if the first was at this time. Looks count from 1,
 // and midnight is a change like any other.
@@ -40,17 +25,17 @@ fn telling_changes(puzzle: Puzzle) -> Changes {
   claim puzzle.time(result.look - 1) / 60 == (puzzle.start / 60 + result.count) % 24
 
   // It rules out one of the first hint's minutes, and no earlier look would.
-  claim any minute in minutes_to_try(puzzle) {
+  claim any minute in puzzle.minutes_to_try() {
     changes_by(result.look, minute, puzzle) != result.count
   }
 
   claim every look in 1..result.look {
-    every minute in minutes_to_try(puzzle) {
+    every minute in puzzle.minutes_to_try() {
       changes_by(look, minute, puzzle) == changes_by(look, puzzle.start, puzzle)
     }
   }
 
-  minutes = minutes_to_try(puzzle)
+  minutes = puzzle.minutes_to_try()
   spec wrong = if minutes[0] == puzzle.start % 60 { minutes[1] } else { minutes[0] }
   proof only_the_carry_settles_it(puzzle, wrong)
   for at, glimpse in puzzle.glimpses {
@@ -64,7 +49,7 @@ fn telling_changes(puzzle: Puzzle) -> Changes {
 }
 
 pub fn first(puzzle: Puzzle) -> Text {
-  minutes = minutes_to_try(puzzle).map(minute => ":{minute.zero_pad(2)}")
+  minutes = puzzle.minutes_to_try().map(minute => ":{minute.zero_pad(2)}")
   "Try {minutes.join(", ")}."
 }
 

@@ -1,5 +1,5 @@
 // A finished puzzle. Only this module can make one, so whatever gets drawn obeys its claims.
-import ./clock { Bar, Bars, Minutes, Time, face, later }
+import ./clock { Bar, Bars, Minutes, Time, face, later, minute_bars }
 import ./evidence { Glimpse, Verdict, explains, fits, fitting_starts, watch }
 import ./rollover
 
@@ -64,6 +64,22 @@ pub fn Puzzle.wait_before(self, at: Size) -> Minutes {
   @glimpses[at].elapsed - @glimpses[at - 1].elapsed
 }
 
+// The starting minutes that the minute digits allow, which hint 1 lists and the key tries. They're
+// in order, so that nothing marks the true one.
+pub fn Puzzle.minutes_to_try(self) -> List<Time> {
+  claim every minute: Time {
+    result.has(minute) == (minute < 60 and rollover.fits_part(minute_bars, minute, @glimpses))
+  }
+
+  claim every at in 1..result.size { result[at - 1] < result[at] }
+
+  // They never lead away from the answer, and never give the minute away.
+  claim result.has(@start % 60) and result.size >= 2
+
+  proof rollover.true_minute_fits(@start, @glimpses)
+  rollover.fitting_minutes(@glimpses)
+}
+
 // What the key says about a bar.
 pub fn Puzzle.verdict(self, bar: Bar) -> Verdict {
   // A bar is only called dead, or working, if it's so in every explanation of the pictures.
@@ -90,7 +106,7 @@ pub fn Puzzle.verdict(self, bar: Bar) -> Verdict {
 // picture it has rolled over more or less often than the true one.
 pub proof fn only_the_carry_settles_it(puzzle: Puzzle, minute: Time) {
   require minute < 60, minute != puzzle.start % 60
-  require rollover.fits_part(clock.minute_bars, minute, puzzle.glimpses)
+  require rollover.fits_part(minute_bars, minute, puzzle.glimpses)
   claim not rollover.carries_alike(minute, puzzle.start, puzzle.glimpses)
 
   rollover.same_carries_fit(puzzle.start, puzzle.faults, minute, puzzle.glimpses)

@@ -14,7 +14,7 @@ pub const most_minutes_to_try = 4
 pub spec fn is_good(puzzle: Puzzle, level: Level) -> Bool {
   is_lively(puzzle.glimpses)
     and has_no_spare_picture(puzzle.start, puzzle.glimpses)
-    and rollover.fitting_minutes(puzzle.glimpses).size <= 4
+    and puzzle.minutes_to_try().size <= 4
     and if level == :hard { rollover.hides_hour(puzzle.start, puzzle.glimpses) }
 }
 

@@ -1,8 +1,8 @@
 // The key's reasoning: each starting minute that a reader has to try, and how it turns out.
-import ./clock { Bars, Time, later, minute_bars }
+import ./clock { Bars, Time, later }
 import ./evidence { Glimpse, explains }
 import ./puzzle { Puzzle }
-import ./rollover { fits_part }
+import ./rollover
 
 // The time in one picture, for a start in an unknown hour H: H plus `hours`, and `minute` past.
 pub data Step { hours: Int, minute: Int }
@@ -28,26 +28,18 @@ pub spec fn has_true_outcome(trial: Trial, glimpses: [Glimpse]) -> Bool {
 }
 
 pub fn trials(puzzle: Puzzle) -> List<Trial> {
-  // There's one for each minute that the minute digits allow, and no other.
-  claim every minute: Time {
-    result.any(trial => trial.minute == minute)
-      == (minute < 60 and fits_part(minute_bars, minute, puzzle.glimpses))
-  }
-
-  claim every at in 1..result.size { result[at - 1].minute < result[at].minute }
+  // There's one for each minute to try, in order, and no other.
+  claim result.map(trial => trial.minute) == puzzle.minutes_to_try()
 
   claim every trial in result { has_true_steps(trial, puzzle.glimpses) }
   claim every trial in result { has_true_outcome(trial, puzzle.glimpses) }
 
-  // One of them gives the answer, and it's never the only one to try.
+  // One of them gives the answer.
   claim any trial in result {
     trial.minute == puzzle.start % 60 and trial.hour == puzzle.start / 60
   }
 
-  claim result.size >= 2
-
-  proof rollover.true_minute_fits(puzzle.start, puzzle.glimpses)
-  rollover.fitting_minutes(puzzle.glimpses).map(minute => follow(puzzle, minute))
+  puzzle.minutes_to_try().map(minute => follow(puzzle, minute))
 }
 
 // Only the true minute can fit any hour, since the puzzle has only one start.
