@@ -14,15 +14,15 @@ pub data Plan { count: Count, seed: u64, level: Level? }
 pub data Entry { seed: u64, level: Level, puzzle: Puzzle }
 
 // The minute digits also allow the starting minute that's 30 away from the true one.
-spec fn has_half_hour_decoy(puzzle: Puzzle) -> Bool {
+spec fn is_half_hour_spec(puzzle: Puzzle) -> Bool {
   fits_part(minute_bars, (puzzle.start + 30) % 60, puzzle.glimpses)
 }
 
 // It repeats no earlier answer, and isn't the second half-hour puzzle in a row.
-spec fn may_follow(earlier: [Entry], puzzle: Puzzle) -> Bool {
+spec fn may_follow_spec(earlier: [Entry], puzzle: Puzzle) -> Bool {
   (every entry in earlier { entry.puzzle.start != puzzle.start })
     and if earlier.last() is some(last) {
-      not (has_half_hour_decoy(last.puzzle) and has_half_hour_decoy(puzzle))
+      not (is_half_hour_spec(last.puzzle) and is_half_hour_spec(puzzle))
     }
 }
 
@@ -44,14 +44,14 @@ pub fn choose(plan: Plan) -> List<Entry> uses nothing {
 
   // No two half-hour puzzles are neighbours.
   claim every at in 1..result.size {
-    not (has_half_hour_decoy(result[at - 1].puzzle) and has_half_hour_decoy(result[at].puzzle))
+    not (is_half_hour_spec(result[at - 1].puzzle) and is_half_hour_spec(result[at].puzzle))
   }
 
   // A seed is only passed over if its puzzle would break one of those two rules.
   claim every at in 1..result.size {
     every seed: u64 {
       if is_tried_before(seed, result[at].seed, result[at - 1].seed +% 1) {
-        not may_follow(result[..at], blind_search.make(seed, result[at].level))
+        not may_follow_spec(result[..at], blind_search.make(seed, result[at].level))
       }
     }
   }
@@ -67,7 +67,7 @@ pub fn choose(plan: Plan) -> List<Entry> uses nothing {
     invariant every done in 1..at {
       every seed: u64 {
         if is_tried_before(seed, entries[done].seed, entries[done - 1].seed +% 1) {
-          not may_follow(entries[..done], blind_search.make(seed, entries[done].level))
+          not may_follow_spec(entries[..done], blind_search.make(seed, entries[done].level))
         }
       }
     }
@@ -92,24 +92,24 @@ fn Plan.level_at(self, at: Size) -> Level {
 // Tries each seed in turn, beginning with `from`. After the largest comes 0.
 fn first_to_follow(earlier: [Entry], from: u64, level: Level) -> Entry {
   claim result.level == level and result.puzzle == blind_search.make(result.seed, level)
-  claim may_follow(earlier, result.puzzle)
+  claim may_follow_spec(earlier, result.puzzle)
   claim if earlier.is_empty() { result.seed == from }
   claim every other: u64 {
     if is_tried_before(other, result.seed, from) {
-      not may_follow(earlier, blind_search.make(other, level))
+      not may_follow_spec(earlier, blind_search.make(other, level))
     }
   }
 
   var seed = from
   loop {
     puzzle = blind_search.make(seed, level)
-    if can_follow(earlier, puzzle) { return Entry { seed, level, puzzle } }
+    if may_follow(earlier, puzzle) { return Entry { seed, level, puzzle } }
     seed = seed +% 1
   }
 }
 
-fn can_follow(earlier: [Entry], puzzle: Puzzle) -> Bool {
-  claim result == may_follow(earlier, puzzle)
+fn may_follow(earlier: [Entry], puzzle: Puzzle) -> Bool {
+  claim result == may_follow_spec(earlier, puzzle)
 
   if earlier.any(entry => entry.puzzle.start == puzzle.start) { return false }
   last = earlier.last() else return true
@@ -117,7 +117,7 @@ fn can_follow(earlier: [Entry], puzzle: Puzzle) -> Bool {
 }
 
 fn is_half_hour(puzzle: Puzzle) -> Bool {
-  claim result == has_half_hour_decoy(puzzle)
+  claim result == is_half_hour_spec(puzzle)
 
   puzzle.minutes_to_try().has((puzzle.start + 30) % 60)
 }

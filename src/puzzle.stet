@@ -25,7 +25,7 @@ pub type Puzzle {
     bar.is_in(face(@start)) and not bar.is_in(@glimpses[0].glowing)
   }
 
-  claim rollover.needs_rollover(@start, @glimpses)
+  claim rollover.needs_rollover_spec(@start, @glimpses)
 
 // Returns none unless looking at this clock at these moments makes a puzzle.
 pub fn Puzzle.of(start: Time, faults: Bars, moments: [Minutes]) -> Puzzle? {
@@ -40,7 +40,7 @@ pub fn Puzzle.of(start: Time, faults: Bars, moments: [Minutes]) -> Puzzle? {
 
   glimpses = watch(start, faults, moments)
   if glimpses[0].missing(start) == 0 { return none }
-  if not rollover.is_needed(start, glimpses) { return none }
+  if not rollover.needs_rollover(start, glimpses) { return none }
   if fitting_starts(glimpses) != [start] { return none }
 
   proof clock.lacks_some_bar(start, glimpses[0].glowing)

@@ -20,7 +20,7 @@ test "the key keeps quiet about a dead bar that no picture calls for" {
 
 test "pictures that fit two starting times are refused" {
   // The hour could also be 03.
-  expect rollover.is_needed(start - 600, watch(start - 600, one_tens_bar, [0, 1, 12]))
+  expect rollover.needs_rollover(start - 600, watch(start - 600, one_tens_bar, [0, 1, 12]))
   expect Puzzle.of(start - 600, one_tens_bar, [0, 1, 12]) is none
 }
 
@@ -35,7 +35,7 @@ test "pictures whose first shows the answer with no bar missing are refused" {
   unlit =
     minute_tens(:upper_left).mask() | minute_tens(:middle).mask() | minute_tens(:lower_left).mask()
   glimpses = watch(whole, unlit, [0, 33, 52])
-  expect rollover.is_needed(whole, glimpses) and fitting_starts(glimpses) == [whole]
+  expect rollover.needs_rollover(whole, glimpses) and fitting_starts(glimpses) == [whole]
   expect Puzzle.of(whole, unlit, [0, 33, 52]) is none
 
   // One missing bar is enough, even in the hour.

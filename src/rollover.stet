@@ -86,7 +86,7 @@ pub spec fn mixes_up_bars(decoy: Time, start: Time, glimpses: [Glimpse]) -> Bool
 
 // The minutes roll over, and a reader who ignores that can't tell dead bars from unlit ones. That
 // needs a decoy: a wrong minute that fits the minute digits, with other bars dead.
-pub spec fn needs_rollover(start: Time, glimpses: [Glimpse]) -> Bool {
+pub spec fn needs_rollover_spec(start: Time, glimpses: [Glimpse]) -> Bool {
   (any glimpse in glimpses { start % 60 + glimpse.elapsed >= 60 }) and any decoy: Time {
     decoy < 60
       and decoy != start % 60
@@ -95,8 +95,8 @@ pub spec fn needs_rollover(start: Time, glimpses: [Glimpse]) -> Bool {
   }
 }
 
-pub fn is_needed(start: Time, glimpses: [Glimpse]) -> Bool {
-  claim result == needs_rollover(start, glimpses)
+pub fn needs_rollover(start: Time, glimpses: [Glimpse]) -> Bool {
+  claim result == needs_rollover_spec(start, glimpses)
 
   proof true_minute_is_no_decoy(start, glimpses)
   prove every decoy: Time {

@@ -5,19 +5,19 @@ test "a working clock doesn't need the rollover" {
   glimpses = watch(22 * 60 + 48, 0, [0, 12, 34])
   expect fitting_minutes(glimpses) == [48]
   expect not hides_hour(22 * 60 + 48, glimpses)
-  expect not is_needed(22 * 60 + 48, glimpses)
+  expect not needs_rollover(22 * 60 + 48, glimpses)
 }
 
 test "only the new hour tells 48 and 00 from 18 and 30" {
   start = 22 * 60 + 48
   glimpses = watch(start, one_tens_bar, [0, 12])
   expect fitting_minutes(glimpses) == [8, 18, 28, 48]
-  expect is_needed(start, glimpses)
+  expect needs_rollover(start, glimpses)
 }
 
 test "a decoy isn't enough if the minutes never roll over" {
   start = 22 * 60 + 28
-  expect not is_needed(start, watch(start, one_tens_bar, [0, 12]))
+  expect not needs_rollover(start, watch(start, one_tens_bar, [0, 12]))
 }
 
 test "a decoy may take an unlit bar for a dead one" {
@@ -25,7 +25,7 @@ test "a decoy may take an unlit bar for a dead one" {
   start = 22 * 60 + 25
   glimpses = watch(start, minute_ones(:top).mask(), [0, 60])
   expect fitting_minutes(glimpses) == [25, 26, 28, 29]
-  expect is_needed(start, glimpses)
+  expect needs_rollover(start, glimpses)
 }
 
 test "a decoy isn't enough if it has the same dead bars" {
@@ -33,7 +33,7 @@ test "a decoy isn't enough if it has the same dead bars" {
   start = 22 * 60 + 52
   glimpses = watch(start, 0b1111111, [0, 1, 2, 3, 4, 60])
   expect fitting_minutes(glimpses) == [50, 51, 52, 53, 54, 55]
-  expect not is_needed(start, glimpses)
+  expect not needs_rollover(start, glimpses)
 }
 
 test "13 o'clock could always be 03 with dead bars" {
