@@ -1,51 +1,51 @@
 // Two hints for a reader who is stuck.
 import ./clock { Time }
-import ./puzzle { Puzzle, only_the_carry_settles_it }
+import ./puzzle { Puzzle, only_the_rollover_settles_it }
 import ./rollover { rollovers }
 
-// How often the hour has changed by this look, if the first was at this time. Looks count from 1,
-// and midnight is a change like any other.
-spec fn changes_by(look: Int, start: Time, puzzle: Puzzle) -> Int {
+// How often the minutes have rolled over by this look, if the first was at this time. Looks count
+// from 1, and midnight is a rollover like any other.
+spec fn rollovers_by(look: Int, start: Time, puzzle: Puzzle) -> Int {
   require 1 <= look <= puzzle.glimpses.size
 
   (start + puzzle.glimpses[look - 1].elapsed) / 60 - start / 60
 }
 
-// By this look, the hour has changed `count` times.
-data Changes { look: Int, count: Int }
+// By this look, the minutes have rolled over `count` times.
+data Rollovers { look: Int, count: Int }
 
 // The second hint: the true count, at the first look where the first hint's minutes differ in it.
-fn telling_changes(puzzle: Puzzle) -> Changes {
+fn telling_rollovers(puzzle: Puzzle) -> Rollovers {
   // Every puzzle has such a look.
   claim never panics
   claim 2 <= result.look <= puzzle.glimpses.size
 
   // It's true.
-  claim result.count == changes_by(result.look, puzzle.start, puzzle)
+  claim result.count == rollovers_by(result.look, puzzle.start, puzzle)
   claim puzzle.time(result.look - 1) / 60 == (puzzle.start / 60 + result.count) % 24
 
   // It rules out one of the first hint's minutes, and no earlier look would.
   claim any minute in puzzle.minutes_to_try() {
-    changes_by(result.look, minute, puzzle) != result.count
+    rollovers_by(result.look, minute, puzzle) != result.count
   }
 
   claim every look in 1..result.look {
     every minute in puzzle.minutes_to_try() {
-      changes_by(look, minute, puzzle) == changes_by(look, puzzle.start, puzzle)
+      rollovers_by(look, minute, puzzle) == rollovers_by(look, puzzle.start, puzzle)
     }
   }
 
   minutes = puzzle.minutes_to_try()
   spec wrong = if minutes[0] == puzzle.start % 60 { minutes[1] } else { minutes[0] }
-  proof only_the_carry_settles_it(puzzle, wrong)
+  proof only_the_rollover_settles_it(puzzle, wrong)
   for at, glimpse in puzzle.glimpses {
     count = rollovers(puzzle.start, glimpse)
     if minutes.any(minute => rollovers(minute, glimpse) != count) {
-      return Changes { look: at + 1, count }
+      return Rollovers { look: at + 1, count }
     }
   }
 
-  panic("only the carry into the hour can rule out a wrong minute, and every puzzle has one")
+  panic("only the rollover can rule out a wrong minute, and every puzzle has one")
 }
 
 pub fn first(puzzle: Puzzle) -> Text {
@@ -53,8 +53,9 @@ pub fn first(puzzle: Puzzle) -> Text {
   "Try {minutes.join(", ")}."
 }
 
+// A reader is told of a rollover as the hour's changing.
 pub fn second(puzzle: Puzzle) -> Text {
-  Changes { look, count } = telling_changes(puzzle)
+  Rollovers { look, count } = telling_rollovers(puzzle)
   changed = match count {
     0 => "not changed"
     1 => "changed once"

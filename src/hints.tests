@@ -4,8 +4,8 @@ import ./levels { Level }
 import ./puzzle_sheet
 import ./reader { Reading, Row, only_answer, read_rows }
 
-// How often the hour has changed by each look. No puzzle lasts as long as a day.
-fn count_changes(start: Reading, rows: [Row]) -> List<Int> {
+// How often the minutes have rolled over by each look. No puzzle lasts as long as a day.
+fn count_rollovers(start: Reading, rows: [Row]) -> List<Int> {
   reader.readings(start, rows).map(time => (time.hour - start.hour).floor_mod(24))
 }
 
@@ -16,10 +16,10 @@ fn check_hints(puzzle: Puzzle) {
   expect first(puzzle) == "Try {tries.map(start => ":{start.minute.zero_pad(2)}").join(", ")}."
 
   start = only_answer(rows)
-  counts = tries.map(tried => count_changes(tried, rows))
+  counts = tries.map(tried => count_rollovers(tried, rows))
   differ = List.filled_by(rows.size, at => counts.any(count => count[at] != counts[0][at]))
   at = differ.find(true) else panic("no look tells the minutes apart")
-  count = count_changes(start, rows)[at]
+  count = count_rollovers(start, rows)[at]
   words = ["not changed", "changed once", "changed twice"].get(count) else "changed {count} times"
   expect second(puzzle) == "By look {at + 1}, the hour has {words}."
 }

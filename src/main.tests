@@ -191,7 +191,7 @@ test "a loose page of a random booklet says how to make its keys" with scenarios
   })
 }
 
-test "hint 2 counts the hour's changes up to the first look where that helps" with scenarios {
+test "hint 2 counts the rollovers up to the first look where that helps" with scenarios {
   set_time_limit(120s)
   (arguments, expected) = each(
     (

@@ -102,12 +102,12 @@ pub fn Puzzle.verdict(self, bar: Bar) -> Verdict {
   evidence.verdict(bar, @start, @glimpses)
 }
 
-// Nothing but the carry into the hour rules out a wrong minute that fits the minute digits: in some
+// Nothing but the rollover rules out a wrong minute that fits the minute digits: in some
 // picture it has rolled over more or less often than the true one.
-pub proof fn only_the_carry_settles_it(puzzle: Puzzle, minute: Time) {
+pub proof fn only_the_rollover_settles_it(puzzle: Puzzle, minute: Time) {
   require minute < 60, minute != puzzle.start % 60
   require rollover.fits_part(minute_bars, minute, puzzle.glimpses)
-  claim not rollover.carries_alike(minute, puzzle.start, puzzle.glimpses)
+  claim not rollover.rolls_over_alike(minute, puzzle.start, puzzle.glimpses)
 
-  rollover.same_carries_fit(puzzle.start, puzzle.faults, minute, puzzle.glimpses)
+  rollover.same_rollovers_fit(puzzle.start, puzzle.faults, minute, puzzle.glimpses)
 }

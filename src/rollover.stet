@@ -1,5 +1,5 @@
-// How far a reader gets without the rollover. The carry from 59 minutes into the next hour is all
-// that ties the two halves of the clock together, so that reader has to take each half by itself.
+// How far a reader gets without the rollover, which is the step from 59 minutes into the next hour.
+// Nothing else ties the clock's two halves together, so that reader has to take each by itself.
 part proofs/rollover
 
 import ./clock { Bar, Bars, Time, face, hour_bars, later, minute_bars }
@@ -64,7 +64,7 @@ pub fn rollovers(start: Time, glimpse: Glimpse) -> Int {
 }
 
 // Whether two starts have rolled over equally often in every picture.
-pub spec fn carries_alike(first: Time, second: Time, glimpses: [Glimpse]) -> Bool {
+pub spec fn rolls_over_alike(first: Time, second: Time, glimpses: [Glimpse]) -> Bool {
   every glimpse in glimpses {
     (first % 60 + glimpse.elapsed) / 60 == (second % 60 + glimpse.elapsed) / 60
   }

@@ -46,7 +46,7 @@ pub fn faults_to_try(start: Time, moments: [Minutes], level: Level) -> List<Bars
 
   if moments.all(elapsed => start % 60 + elapsed < 60) { return [] }
 
-  spans = spans_that_carry_alike(moments)
+  spans = spans_that_roll_over_alike(moments)
   minute_halves = sift_minutes(start, moments, level, spans)
   if minute_halves.is_empty() { return [] }
 
@@ -68,7 +68,7 @@ pub fn faults_to_try(start: Time, moments: [Minutes], level: Level) -> List<Bars
 // digits can't tell them apart.
 data Span { first: Time, minutes: Suspects }
 
-fn spans_that_carry_alike(moments: [Minutes]) -> List<Span> {
+fn spans_that_roll_over_alike(moments: [Minutes]) -> List<Span> {
   var spans = List<Span>()
   for minute in all_minutes {
     if minute == 0 or moments.any(elapsed => (minute + elapsed) % 60 == 0) {
@@ -85,7 +85,7 @@ fn span_of(start: Time, spans: [Span]) -> Size {
   spans.find_last_where(span => span.first <= start % 60) else panic("the first span starts at 0")
 }
 
-// The minute digits that leave a short list to try, in which the carry can rule out every wrong
+// The minute digits that leave a short list to try, in which the rollover can rule out every wrong
 // minute, and one of those mixes up dead bars and unlit ones. The suspects are the 60 minutes.
 fn sift_minutes(start: Time, moments: [Minutes], level: Level, spans: [Span]) -> List<Part> {
   right = suspect(start % 60)

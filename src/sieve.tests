@@ -38,7 +38,7 @@ fn repeats(start: Time, faults: Bars, moments: [Minutes]) -> Bool {
   Set.of(watch(start, faults, moments).map(glimpse => glimpse.glowing)).size < moments.size
 }
 
-test "it finds nothing if the hour never changes, or always begins with a 1" {
+test "it finds nothing if the minutes never roll over, or the hour always begins with a 1" {
   expect faults_to_try(2 * 60 + 42, [0, 37, 48], :easy).size > 0
   expect faults_to_try(2 * 60 + 42, [0, 7, 17], :easy).is_empty()
   expect faults_to_try(12 * 60 + 42, [0, 37, 48], :easy).is_empty()
@@ -54,6 +54,6 @@ test "it finds nothing unless the true minute rolls over" {
 }
 
 test "minutes that roll over in the same pictures share a span" {
-  expect spans_that_carry_alike([0, 37, 48]).map(span => span.first) == [0, 12, 23]
-  expect spans_that_carry_alike([0, 60, 70, 130]).map(span => span.first) == [0, 50]
+  expect spans_that_roll_over_alike([0, 37, 48]).map(span => span.first) == [0, 12, 23]
+  expect spans_that_roll_over_alike([0, 60, 70, 130]).map(span => span.first) == [0, 50]
 }

@@ -68,7 +68,7 @@ def allowed_minutes(rows, working):
                    for row in rows)]
 
 
-def hour_changes(start, elapsed):
+def rollovers(start, elapsed):
     return sum((start + tick) % 60 == 0 for tick in range(1, elapsed + 1))
 
 
@@ -77,8 +77,8 @@ def check_hints(hints, number, start, rows, working):
     row = sorted((text for text in hints.texts if abs(text.y - label.y) < 8), key=lambda t: t.x)
     allowed = allowed_minutes(rows, working)
     minutes = ", ".join(f":{minute:02}" for minute in allowed)
-    look, count = next((look, hour_changes(start, seen.elapsed)) for look, seen in enumerate(rows, 1)
-                       if len({hour_changes(minute, seen.elapsed) for minute in allowed}) > 1)
+    look, count = next((look, rollovers(start, seen.elapsed)) for look, seen in enumerate(rows, 1)
+                       if len({rollovers(minute, seen.elapsed) for minute in allowed}) > 1)
     changed = {0: "not changed", 1: "changed once", 2: "changed twice"}.get(count, f"changed {count} times")
     assert [text.words for text in row[1:]] == [
         f"Try {minutes}.", f"By look {look}, the hour has {changed}."]

@@ -76,17 +76,17 @@ pub proof fn true_minute_fits(start: Time, glimpses: [Glimpse]) {
   prove explains_part(minute_bars, start % 60, dead, glimpses)
 }
 
-// A minute that fits the minute digits, and carries as the true one does, fits the true hour too.
-pub proof fn same_carries_fit(start: Time, faults: Bars, minute: Time, glimpses: [Glimpse]) {
+// A minute that fits the minute digits, and rolls over as the true one does, fits the true hour.
+pub proof fn same_rollovers_fit(start: Time, faults: Bars, minute: Time, glimpses: [Glimpse]) {
   require explains(start, faults, glimpses)
   require minute < 60, fits_part(minute_bars, minute, glimpses)
-  claim if carries_alike(minute, start, glimpses) { fits(start / 60 * 60 + minute, glimpses) }
+  claim if rolls_over_alike(minute, start, glimpses) { fits(start / 60 * 60 + minute, glimpses) }
 
   covering_up_is_exact(minute_bars, minute, glimpses)
   spec dead = ~evidence.working_bars(only(minute_bars, glimpses))
   spec mixed = (dead & minute_bars) | (faults & hour_bars)
   spec rival = start / 60 * 60 + minute
-  if carries_alike(minute, start, glimpses) {
+  if rolls_over_alike(minute, start, glimpses) {
     prove explains_part(minute_bars, minute, dead, glimpses)
     prove every glimpse in glimpses {
       glimpse.glowing == (face(later(rival, glimpse.elapsed)) & ~mixed)
