@@ -10,13 +10,14 @@ test "a seed and a level always make the same puzzle" {
 }
 
 test "a seed and a level always make the same bars glow" {
-  expect pictures(1, :easy)
+  expect glowing_bars(1, :easy)
     == ["bcdef adeg bc abdeg", "bcdef acdg bc abdfg", "bcdef acdg abc abdef"]
-  expect pictures(1, :medium) == ["abc abdf c acd", "bc abdef c bc", "bc b acd acd", "bc b c acd"]
-  expect pictures(1, :hard) == ["ae abe acd cg", "ae abc c c", "ae bc c cg", "ae abc c cg"]
+  expect glowing_bars(1, :medium)
+    == ["abc abdf c acd", "bc abdef c bc", "bc b acd acd", "bc b c acd"]
+  expect glowing_bars(1, :hard) == ["ae abe acd cg", "ae abc c c", "ae bc c cg", "ae abc c cg"]
 }
 
-test "a seed that passes over a whole first picture always makes the same puzzle too" {
+test "a seed that passes over a whole first glimpse always makes the same puzzle too" {
   expect summary(make(887, :easy)) == "02:17 [0, 28, 58]"
   expect summary(make(3240, :easy)) == "00:14 [0, 17, 57]"
 }
@@ -25,7 +26,7 @@ fn summary(puzzle: Puzzle) -> Text {
   "{clock.format(puzzle.start)} {puzzle.glimpses.map(glimpse => glimpse.elapsed)}"
 }
 
-fn pictures(seed: u64, level: Level) -> List<Text> {
+fn glowing_bars(seed: u64, level: Level) -> List<Text> {
   reader.read_rows(puzzle_sheet.draw(make(seed, level), "")).map(row => glowing_letters(row))
 }
 
@@ -53,8 +54,8 @@ test "a puzzle is as hard as its level says" {
   level = each(Level.all)
   puzzle = make(each(0, 2, u64.max_value()), level)
 
-  expect puzzle.glimpses.size == level.pictures
-  for at in 1..level.pictures { expect 3 <= puzzle.wait_before(at) <= level.longest_wait }
+  expect puzzle.glimpses.size == level.glimpse_count
+  for at in 1..level.glimpse_count { expect 3 <= puzzle.wait_before(at) <= level.longest_wait }
   for place in Place.all {
     dead = Segment.all.count(segment => puzzle.verdict(Bar { place, segment }) == :dead)
     expect dead <= level.most_dead

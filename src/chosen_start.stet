@@ -18,7 +18,8 @@ pub fn make(start: Time, seed: u64, level: Level) -> Puzzle? uses nothing {
   claim if result is some(puzzle) { is_paced(puzzle.glimpses, level) and is_good(puzzle, level) }
 
   var rng = random.stream(seed, start)
-  var order: List<Size> = List.filled_by(level.waits().pow(level.pictures - 1), number => number)
+  var order: List<Size> =
+    List.filled_by(level.waits().pow(level.glimpse_count - 1), number => number)
   rng.shuffle(edit order)
   for number in order {
     moments = numbered_moments(number, level)
@@ -36,7 +37,7 @@ pub fn make(start: Time, seed: u64, level: Level) -> Puzzle? uses nothing {
 
 // Each digit of the number, in base `waits`, picks one wait.
 fn numbered_moments(number: Size, level: Level) -> List<Minutes> {
-  claim result.size == level.pictures
+  claim result.size == level.glimpse_count
   claim every at in 1..result.size { 3 <= result[at] - result[at - 1] <= level.longest_wait }
 
   var rest = number

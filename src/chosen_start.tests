@@ -5,7 +5,7 @@ fn starting_at(time: Str, seed: u64, level: Level) -> Puzzle? {
 test "each set of waits has just one number" {
   level = each(Level.easy, Level.medium)
   count = if level == :easy { 43 * 43 } else { 57 * 57 * 57 }
-  expect level.waits().pow(level.pictures - 1) == count
+  expect level.waits().pow(level.glimpse_count - 1) == count
   expect Set.of(List.filled_by(count, number => numbered_moments(number, level))).size == count
 }
 

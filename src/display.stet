@@ -2,8 +2,8 @@
 import markup
 import ./clock { Bar, Bars, Place, Segment }
 
-// How a bar is drawn. Each is a class in style.html and in booklet_style.html.
-pub type Look = glowing | dark | blank | inked | unlit | dead | unknown
+// How a bar is painted. Each is a class in style.html and in booklet_style.html.
+pub type Paint = glowing | dark | blank | inked | unlit | dead | unknown
 
 // A bar runs from its first tip to the right, or else downward.
 table first_tip(segment: Segment) -> (Int, Int) {
@@ -26,14 +26,14 @@ table left_edge(place: Place) -> Int {
 // A bar's corners, as distances along it and across it from its first tip.
 const outline = [(0, 0), (4, -4), (30, -4), (34, 0), (30, 4), (4, 4)]
 
-pub fn draw_bar(left: Int, segment: Segment, look: Look) -> Html {
+pub fn draw_bar(left: Int, segment: Segment, paint: Paint) -> Html {
   (x, y) = first_tip(segment)
   is_level = segment is :top | :middle | :bottom
   corners = outline.map(((along, across)) => {
     if is_level { "{left + x + along},{y + across}" } else { "{left + x + across},{y + along}" }
   })
 
-  "<polygon class='{look.name}' points='{corners.join(" ")}'/>\n"
+  "<polygon class='{paint.name}' points='{corners.join(" ")}'/>\n"
 }
 
 // One digit, inked where it has these segments.
@@ -46,11 +46,11 @@ pub fn draw_digit(segments: Bars) -> Html {
 }
 
 // All four digits and the colon, with their top left corner at x and y.
-pub fn draw_face(x: Int, y: Int, colon: Look, look_of: fn(Bar) -> Look) -> Html {
+pub fn draw_face(x: Int, y: Int, colon: Paint, paint_of: fn(Bar) -> Paint) -> Html {
   var bars = List<Html>()
   for place in Place.all {
     for segment in Segment.all {
-      bars.push(draw_bar(left_edge(place), segment, look_of(Bar { place, segment })))
+      bars.push(draw_bar(left_edge(place), segment, paint_of(Bar { place, segment })))
     }
   }
 

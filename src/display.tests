@@ -7,7 +7,7 @@ test "a working sign shows each time in the reader's own digits" {
     drawn = reader.read_faces(draw_sign(0, clock.face(time)).text())[0]
     reading = Reading { hour: time / 60, minute: time % 60 }
     for spot in all_spots() {
-      expect (drawn.looks[spot] == "glowing") == reading.lights(spot)
+      expect (drawn.paints[spot] == "glowing") == reading.lights(spot)
     }
   }
 }

@@ -1,12 +1,13 @@
-// What a set of pictures proves about the time and the bars. Nothing here knows the real faults.
+// What a set of glimpses proves about the time and the bars. Nothing here knows the real faults.
 import ./clock { Bar, Bars, Minutes, Time, face, later, minutes_per_day }
 
-// One picture. `elapsed` counts from the starting time.
+// One sight of the clock, which the pages call a picture or a look. `elapsed` counts from the
+// starting time.
 pub data Glimpse { elapsed: Minutes, glowing: Bars }
 
 pub type Verdict = working | dead | unknown
 
-// Whether a clock that started at this time, with these bars dead, would show just these pictures.
+// Whether a clock that started at this time, with these bars dead, would show just these glimpses.
 pub spec fn explains(start: Time, dead: Bars, glimpses: [Glimpse]) -> Bool {
   every glimpse in glimpses {
     glimpse.glowing == (face(later(start, glimpse.elapsed)) & ~dead)
@@ -21,13 +22,13 @@ pub fn watch(start: Time, dead: Bars, moments: [Minutes]) -> List<Glimpse> {
   moments.map(elapsed => Glimpse { elapsed, glowing: face(later(start, elapsed)) & ~dead })
 }
 
-// The bars that a clock with no faults would light in this picture.
+// The bars that a clock with no faults would light in this glimpse.
 pub fn Glimpse.restored(self, start: Time) -> Bars { face(later(start, @elapsed)) }
 
-// The bars that should be lit in this picture, but are dark.
+// The bars that should be lit in this glimpse, but are dark.
 pub fn Glimpse.missing(self, start: Time) -> Bars { @restored(start) & ~@glowing }
 
-// The bars that glow in at least one picture.
+// The bars that glow in at least one glimpse.
 pub fn working_bars(glimpses: [Glimpse]) -> Bars {
   claim every glimpse in glimpses { (glimpse.glowing & ~result) == 0 }
   claim every bars: Bars {
@@ -42,7 +43,7 @@ pub fn working_bars(glimpses: [Glimpse]) -> Bars {
   working
 }
 
-// The bars that are dark in a picture where this starting time would light them.
+// The bars that are dark in a glimpse where this starting time would light them.
 pub fn dead_bars(start: Time, glimpses: [Glimpse]) -> Bars {
   claim every glimpse in glimpses { (glimpse.missing(start) & ~result) == 0 }
   claim every bars: Bars {
@@ -70,7 +71,7 @@ proof fn dead_bars_never_glow(start: Time, dead: Bars, glimpses: [Glimpse]) {
   claim if explains(start, dead, glimpses) { (working_bars(glimpses) & dead) == 0 }
 }
 
-// Whether any set of dead bars explains the pictures from this starting time. There's only one set
+// Whether any set of dead bars explains the glimpses from this starting time. There's only one set
 // to try: if any works, then so does the set of all the bars that never glow.
 pub fn fits(start: Time, glimpses: [Glimpse]) -> Bool {
   claim if result { explains(start, ~working_bars(glimpses), glimpses) }
@@ -96,7 +97,7 @@ pub fn fitting_starts(glimpses: [Glimpse]) -> List<Time> {
   starts
 }
 
-// What the pictures prove about a bar, given the starting time.
+// What the glimpses prove about a bar, given the starting time.
 pub fn verdict(bar: Bar, start: Time, glimpses: [Glimpse]) -> Verdict {
   // Each verdict means just what the key's legend says.
   claim (result == :working) == any glimpse in glimpses { bar.is_in(glimpse.glowing) }

@@ -6,7 +6,7 @@ test "without evidence, every time fits" {
   expect fitting_starts([Glimpse { elapsed: 0, glowing: 0 }]).size == 1440
 }
 
-test "one picture of a working clock could be a fuller digit with dead bars" {
+test "one glimpse of a working clock could be a fuller digit with dead bars" {
   expect fitting_starts(watch(20 * 60 + 6, 0, [0])).map(start => clock.format(start))
     == ["20:06", "20:08"]
 }
@@ -15,7 +15,7 @@ test "a bar that glows later was only unlit before" {
   expect fitting_starts(watch(20 * 60 + 6, 0, [0, 1])) == [20 * 60 + 6]
 }
 
-test "pictures that no clock could show fit no time" {
+test "glimpses that no clock could show fit no time" {
   glimpses = [Glimpse { elapsed: 0, glowing: face(0) }, Glimpse { elapsed: 0, glowing: face(1) }]
   expect fitting_starts(glimpses).is_empty()
 }

@@ -3,35 +3,35 @@ import ./clock { Time }
 import ./puzzle { Puzzle, only_the_rollover_settles_it }
 import ./rollover { rollovers }
 
-// How often the minutes have rolled over by this look, if the first was at this time. Looks count
-// from 1, and midnight is a rollover like any other.
-spec fn rollovers_by(look: Int, start: Time, puzzle: Puzzle) -> Int {
-  require 1 <= look <= puzzle.glimpses.size
+// How often the minutes have rolled over by the glimpse with this number, if the first was at this
+// time. Numbers count from 1, as the hint's do, and midnight is a rollover like any other.
+spec fn rollovers_by(number: Int, start: Time, puzzle: Puzzle) -> Int {
+  require 1 <= number <= puzzle.glimpses.size
 
-  (start + puzzle.glimpses[look - 1].elapsed) / 60 - start / 60
+  (start + puzzle.glimpses[number - 1].elapsed) / 60 - start / 60
 }
 
-// By this look, the minutes have rolled over `count` times.
-data Rollovers { look: Int, count: Int }
+// By the glimpse with this number, the minutes have rolled over `count` times.
+data Rollovers { number: Int, count: Int }
 
-// The second hint: the true count, at the first look where the first hint's minutes differ in it.
+// The second hint: the true count, at the first glimpse where the minutes to try differ in it.
 fn telling_rollovers(puzzle: Puzzle) -> Rollovers {
-  // Every puzzle has such a look.
+  // Every puzzle has such a glimpse.
   claim never panics
-  claim 2 <= result.look <= puzzle.glimpses.size
+  claim 2 <= result.number <= puzzle.glimpses.size
 
   // It's true.
-  claim result.count == rollovers_by(result.look, puzzle.start, puzzle)
-  claim puzzle.time(result.look - 1) / 60 == (puzzle.start / 60 + result.count) % 24
+  claim result.count == rollovers_by(result.number, puzzle.start, puzzle)
+  claim puzzle.time(result.number - 1) / 60 == (puzzle.start / 60 + result.count) % 24
 
-  // It rules out one of the first hint's minutes, and no earlier look would.
+  // It rules out one of the first hint's minutes, and no earlier glimpse would.
   claim any minute in puzzle.minutes_to_try() {
-    rollovers_by(result.look, minute, puzzle) != result.count
+    rollovers_by(result.number, minute, puzzle) != result.count
   }
 
-  claim every look in 1..result.look {
+  claim every number in 1..result.number {
     every minute in puzzle.minutes_to_try() {
-      rollovers_by(look, minute, puzzle) == rollovers_by(look, puzzle.start, puzzle)
+      rollovers_by(number, minute, puzzle) == rollovers_by(number, puzzle.start, puzzle)
     }
   }
 
@@ -41,7 +41,7 @@ fn telling_rollovers(puzzle: Puzzle) -> Rollovers {
   for at, glimpse in puzzle.glimpses {
     count = rollovers(puzzle.start, glimpse)
     if minutes.any(minute => rollovers(minute, glimpse) != count) {
-      return Rollovers { look: at + 1, count }
+      return Rollovers { number: at + 1, count }
     }
   }
 
@@ -55,7 +55,7 @@ pub fn first(puzzle: Puzzle) -> Text {
 
 // A reader is told of a rollover as the hour's changing.
 pub fn second(puzzle: Puzzle) -> Text {
-  Rollovers { look, count } = telling_rollovers(puzzle)
+  Rollovers { number, count } = telling_rollovers(puzzle)
   changed = match count {
     0 => "not changed"
     1 => "changed once"
@@ -63,5 +63,5 @@ pub fn second(puzzle: Puzzle) -> Text {
     else => "changed {count} times"
   }
 
-  "By look {look}, the hour has {changed}."
+  "By look {number}, the hour has {changed}."
 }

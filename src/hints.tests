@@ -4,7 +4,7 @@ import ./levels { Level }
 import ./puzzle_sheet
 import ./reader { Reading, Row, only_answer, read_rows }
 
-// How often the minutes have rolled over by each look. No puzzle lasts as long as a day.
+// How often the minutes have rolled over by each glimpse. No puzzle lasts as long as a day.
 fn count_rollovers(start: Reading, rows: [Row]) -> List<Int> {
   reader.readings(start, rows).map(time => (time.hour - start.hour).floor_mod(24))
 }
@@ -18,7 +18,7 @@ fn check_hints(puzzle: Puzzle) {
   start = only_answer(rows)
   counts = tries.map(tried => count_rollovers(tried, rows))
   differ = List.filled_by(rows.size, at => counts.any(count => count[at] != counts[0][at]))
-  at = differ.find(true) else panic("no look tells the minutes apart")
+  at = differ.find(true) else panic("no glimpse tells the minutes apart")
   count = count_rollovers(start, rows)[at]
   words = ["not changed", "changed once", "changed twice"].get(count) else "changed {count} times"
   expect second(puzzle) == "By look {at + 1}, the hour has {words}."
@@ -36,7 +36,7 @@ test "a hint can have four minutes to try, with the true one first" {
   check_hints(puzzle)
 }
 
-test "a look on the stroke of midnight is in a new hour" {
+test "a glimpse on the stroke of midnight is in a new hour" {
   puzzle = Puzzle.of(23 * 60 + 48, one_tens_bar, [0, 1, 12]) else panic("it should make a puzzle")
   expect second(puzzle) == "By look 3, the hour has changed once."
 }

@@ -1,7 +1,7 @@
 // The page that gives the answer, and the reasoning that leads to it.
 import markup
 import ./clock { Bar, face }
-import ./display { Look }
+import ./display { Paint }
 import ./evidence { Verdict }
 import ./page
 import ./puzzle { Puzzle }
@@ -10,7 +10,7 @@ import ./reasoning { Trial }
 const trials_top = 268
 const line_height = 22
 
-table look_of(verdict: Verdict) -> Look {
+table paint_of(verdict: Verdict) -> Paint {
   :dead    => :dead
   :working => :inked
   :unknown => :unknown
@@ -48,14 +48,14 @@ fn trial_line(trial: Trial, y: Int) -> Html {
     """
 }
 
-fn restored_look(puzzle: Puzzle, at: Size, bar: Bar) -> Look {
+fn restored_paint(puzzle: Puzzle, at: Size, bar: Bar) -> Paint {
   require at < puzzle.glimpses.size
 
   // The bars that are filled in form the true time, and only a proved one is marked dead.
   claim if bar.is_in(face(puzzle.time(at))) { result is :inked | :dead } else { result == :unlit }
   claim if result == :dead { puzzle.verdict(bar) == :dead }
 
-  // The inked ones are those that glow in the picture, so every other one is marked dead.
+  // The inked ones are those that glow in the glimpse, so every other one is marked dead.
   claim (result == :inked) == bar.is_in(puzzle.glimpses[at].glowing)
 
   spec working = evidence.working_bars(puzzle.glimpses)
@@ -63,13 +63,13 @@ fn restored_look(puzzle: Puzzle, at: Size, bar: Bar) -> Look {
   prove puzzle.glimpses[at].glowing == (face(puzzle.time(at)) & working)
   proof clock.is_one_bit(bar, face(puzzle.time(at)), working)
 
-  if bar.is_in(face(puzzle.time(at))) { look_of(puzzle.verdict(bar)) } else { :unlit }
+  if bar.is_in(face(puzzle.time(at))) { paint_of(puzzle.verdict(bar)) } else { :unlit }
 }
 
 fn restored_reading(puzzle: Puzzle, at: Size) -> Html {
   """
     <text class="answer" x="60" y="104">{clock.format(puzzle.time(at))}</text>
-    {display.draw_face(520, 18, :inked, bar => restored_look(puzzle, at, bar))}
+    {display.draw_face(520, 18, :inked, bar => restored_paint(puzzle, at, bar))}
     """
 }
 
@@ -80,21 +80,21 @@ fn findings(puzzle: Puzzle) -> Html {
     {legend(72, :dead, "Dead: it’s dark at a time that should light it.")}
     {legend(100, :working, "Working: it glows in at least one picture.")}
     {legend(128, :unknown, "Can’t tell: none of these times lights it.")}
-    {display.draw_face(520, 56, :inked, bar => finding_look(puzzle, bar))}
+    {display.draw_face(520, 56, :inked, bar => finding_paint(puzzle, bar))}
     """
 }
 
-fn finding_look(puzzle: Puzzle, bar: Bar) -> Look {
+fn finding_paint(puzzle: Puzzle, bar: Bar) -> Paint {
   claim result is :dead | :inked | :unknown
   claim (result == :dead) == (puzzle.verdict(bar) == :dead)
   claim (result == :inked) == (puzzle.verdict(bar) == :working)
 
-  look_of(puzzle.verdict(bar))
+  paint_of(puzzle.verdict(bar))
 }
 
 fn legend(y: Int, verdict: Verdict, meaning: Str) -> Html {
   """
-    <g transform="translate(31 {y - 4})">{display.draw_bar(0, :top, look_of(verdict))}</g>
+    <g transform="translate(31 {y - 4})">{display.draw_bar(0, :top, paint_of(verdict))}</g>
     <text x="82" y="{y + 5}">{meaning}</text>
     """
 }

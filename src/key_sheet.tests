@@ -25,7 +25,7 @@ test "the key says just what a reader can prove from the puzzle sheet" {
       (false, _) => "inked"
     }
 
-    expect chart.looks[spot] == expected
+    expect chart.paints[spot] == expected
   }
 
   key_rows = read_rows(upper_part)
@@ -42,7 +42,7 @@ test "the key says just what a reader can prove from the puzzle sheet" {
         "unlit"
       }
 
-      expect row.faces[1].looks[spot] == expected
+      expect row.faces[1].paints[spot] == expected
     }
   }
 }
@@ -84,7 +84,7 @@ test "the reasoning counts every rollover" {
   ]
 }
 
-test "the reasoning is word for word what a reader works out from the pictures" {
+test "the reasoning is word for word what a reader works out from the glimpses" {
   set_time_limit(120s)
   check_reasoning(draw(blind_search.make(each(0, 3, 7), each(Level.all)), ""))
 }

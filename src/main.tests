@@ -8,8 +8,8 @@ fn saved(path: Str) -> Text { read_file(path) else panic("it wasn't saved") }
 
 fn answer_to(sheet: Str) -> Text { reader.only_answer(reader.read_rows(sheet)).text() }
 
-// For each picture, whether it shows its true time with no bar missing.
-fn whole_pictures(sheet: Str) -> List<Bool> {
+// For each glimpse, whether it shows its true time with no bar missing.
+fn whole_glimpses(sheet: Str) -> List<Bool> {
   rows = reader.read_rows(sheet)
   times = reader.readings(reader.only_answer(rows), rows)
   List.filled_by(rows.size, at => {
@@ -72,12 +72,12 @@ test "the key belongs to the puzzle with the same seed and level" with scenarios
   })
 }
 
-test "the first picture lacks a bar of the answer, and the key gives that answer" with scenarios {
+test "the first glimpse lacks a bar of the answer, and the key gives that answer" with scenarios {
   set_time_limit(120s)
   arguments = each("--seed 887", "--seed 3240", "--start 21:11 --seed 209")
   with_tool(() => {
     expect run_command("{arguments} --level easy --out puzzle.svg") == CommandResult {}
-    expect not whole_pictures(saved("puzzle.svg"))[0]
+    expect not whole_glimpses(saved("puzzle.svg"))[0]
 
     answer = answer_to(saved("puzzle.svg"))
     if arguments.contains("--start") { expect answer == "21:11" }
@@ -86,9 +86,9 @@ test "the first picture lacks a bar of the answer, and the key gives that answer
   })
 }
 
-test "a later picture may be whole" with scenarios {
+test "a later glimpse may be whole" with scenarios {
   with_tool(() => {
-    expect whole_pictures(run_command("--seed 1215 --level easy").stdout) == [false, false, true]
+    expect whole_glimpses(run_command("--seed 1215 --level easy").stdout) == [false, false, true]
   })
 }
 
@@ -191,7 +191,7 @@ test "a loose page of a random booklet says how to make its keys" with scenarios
   })
 }
 
-test "hint 2 counts the rollovers up to the first look where that helps" with scenarios {
+test "hint 2 counts the rollovers up to the first glimpse where that helps" with scenarios {
   set_time_limit(120s)
   (arguments, expected) = each(
     (

@@ -34,7 +34,7 @@ pub fn document(caption: Str, content: Content) -> Text {
 
 pub fn timeline_height(puzzle: Puzzle) -> Int { puzzle.glimpses.size * row_height }
 
-// A row for each picture, with the wait before it. `beside` fills the column under `heading`.
+// A row for each glimpse, with the wait before it. `beside` fills the column under `heading`.
 pub fn timeline(puzzle: Puzzle, top: Int, heading: Str, beside: fn(Size) -> Html) -> Html {
   var rows = List<Html>()
   for at, glimpse in puzzle.glimpses {

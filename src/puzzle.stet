@@ -6,9 +6,9 @@ import ./rollover
 pub type Puzzle {
   pub readonly start: Time,
   pub readonly glimpses: List<Glimpse>,
-  faults: Bars,  // This is private, since the key may only say what the pictures prove.
+  faults: Bars,  // This is private, since the key may only say what the glimpses prove.
 }
-  // The same bars are dead in every picture.
+  // The same bars are dead in every glimpse.
   claim explains(@start, @faults, @glimpses)
 
   // No other starting time fits, whichever bars are supposed to be dead.
@@ -16,11 +16,11 @@ pub type Puzzle {
     if explains(other, dead, @glimpses) { other == @start }
   }
 
-  // The first picture is of the starting time, and the rest follow in order.
+  // The first glimpse is of the starting time, and the rest follow in order.
   claim @glimpses.size >= 2 and @glimpses[0].elapsed == 0
   claim every at in 1..@glimpses.size { @glimpses[at - 1].elapsed < @glimpses[at].elapsed }
 
-  // The first picture lacks a bar of the answer, so it can't simply be read off.
+  // The first glimpse lacks a bar of the answer, so it can't simply be read off.
   claim any bar: Bar {
     bar.is_in(face(@start)) and not bar.is_in(@glimpses[0].glowing)
   }
@@ -47,7 +47,7 @@ pub fn Puzzle.of(start: Time, faults: Bars, moments: [Minutes]) -> Puzzle? {
   Puzzle { start, glimpses, faults }
 }
 
-// The time that a picture really shows.
+// The time that a glimpse really shows.
 pub fn Puzzle.time(self, at: Size) -> Time {
   require at < @glimpses.size
   claim if at == 0 { result == @start }
@@ -56,7 +56,7 @@ pub fn Puzzle.time(self, at: Size) -> Time {
   later(@start, @glimpses[at].elapsed)
 }
 
-// The stated minutes between a picture and the one before it.
+// The stated minutes between a glimpse and the one before it.
 pub fn Puzzle.wait_before(self, at: Size) -> Minutes {
   require 1 <= at < @glimpses.size
   claim later(@time(at - 1), result) == @time(at)
@@ -82,7 +82,7 @@ pub fn Puzzle.minutes_to_try(self) -> List<Time> {
 
 // What the key says about a bar.
 pub fn Puzzle.verdict(self, bar: Bar) -> Verdict {
-  // A bar is only called dead, or working, if it's so in every explanation of the pictures.
+  // A bar is only called dead, or working, if it's so in every explanation of the glimpses.
   claim every start: Time, dead: Bars {
     if explains(start, dead, @glimpses) {
       result != if bar.is_in(dead) { :working } else { :dead }
@@ -91,7 +91,7 @@ pub fn Puzzle.verdict(self, bar: Bar) -> Verdict {
     if explains(start, dead, @glimpses) { evidence.verdicts_are_sound(bar, start, dead, @glimpses) }
   }
 
-  // It's only left open if the pictures would be the same either way.
+  // It's only left open if the glimpses would be the same either way.
   claim if result == :unknown {
     explains(@start, @faults | bar.mask(), @glimpses)
       and explains(@start, @faults & ~bar.mask(), @glimpses)
@@ -103,7 +103,7 @@ pub fn Puzzle.verdict(self, bar: Bar) -> Verdict {
 }
 
 // Nothing but the rollover rules out a wrong minute that fits the minute digits: in some
-// picture it has rolled over more or less often than the true one.
+// glimpse it has rolled over more or less often than the true one.
 pub proof fn only_the_rollover_settles_it(puzzle: Puzzle, minute: Time) {
   require minute < 60, minute != puzzle.start % 60
   require rollover.fits_part(minute_bars, minute, puzzle.glimpses)

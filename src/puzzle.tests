@@ -8,7 +8,7 @@ test "a puzzle can pass midnight" {
   expect [1, 2].map(at => puzzle.wait_before(at)) == [1, 11]
 }
 
-test "the key keeps quiet about a dead bar that no picture calls for" {
+test "the key keeps quiet about a dead bar that no glimpse calls for" {
   // The hour's tens are 2 and then 2 again, so their upper left bar is never lit.
   hidden = Bar { place: :hour_tens, segment: :upper_left }
   puzzle = Puzzle.of(start - 60, one_tens_bar | hidden.mask(), [0, 1, 12])
@@ -18,18 +18,18 @@ test "the key keeps quiet about a dead bar that no picture calls for" {
   expect puzzle.verdict(minute_tens(:upper_right)) == :working
 }
 
-test "pictures that fit two starting times are refused" {
+test "glimpses that fit two starting times are refused" {
   // The hour could also be 03.
   expect rollover.needs_rollover(start - 600, watch(start - 600, one_tens_bar, [0, 1, 12]))
   expect Puzzle.of(start - 600, one_tens_bar, [0, 1, 12]) is none
 }
 
-test "pictures that don't need the rollover are refused" {
+test "glimpses that don't need the rollover are refused" {
   expect fitting_starts(watch(start, 0, [0, 1, 12])) == [start]
   expect Puzzle.of(start, 0, [0, 1, 12]) is none
 }
 
-test "pictures whose first shows the answer with no bar missing are refused" {
+test "glimpses whose first shows the answer with no bar missing are refused" {
   // The 1 of the minutes' tens lights none of these bars.
   whole = 21 * 60 + 11
   unlit =

@@ -19,12 +19,12 @@ pub fn draw(puzzle: Puzzle, caption: Str) -> Text uses nothing {
 }
 
 pub fn content(puzzle: Puzzle) -> page.Content uses nothing {
-  pictures = page.timeline(puzzle, timeline_top, "PENCIL IN THE TRUE TIME", _ => blank_face(18))
+  timeline = page.timeline(puzzle, timeline_top, "PENCIL IN THE TRUE TIME", _ => blank_face(18))
   bottom = timeline_top + page.timeline_height(puzzle)
   body: Html = """
     {story}
     {digit_chart()}
-    {pictures}
+    {timeline}
     <g transform="translate(0 {bottom})">{questions()}</g>
     """
   page.Content { height: bottom + 170, body }

@@ -13,7 +13,7 @@ fn without(rows: [Row], at: Size) -> List<Row> {
   others
 }
 
-test "a reader finds just one start, and needs the rollover and every picture" {
+test "a reader finds just one start, and needs the rollover and every glimpse" {
   set_time_limit(120s)
   level = each(Level.all)
   check_solving(blind_search.make(each(1, 2, 3, 4), level), level)
@@ -50,9 +50,9 @@ test "the sheet gives nothing away" {
 
   for at, row in read_rows(sheet) {
     expect not sheet.contains(clock.format(puzzle.time(at)))
-    expect row.faces[0].looks.size == 28
-    expect row.faces[0].looks.all((_, look) => look == "glowing" or look == "dark")
-    expect row.faces[1..].all(face => face.looks.all((_, look) => look == "blank"))
+    expect row.faces[0].paints.size == 28
+    expect row.faces[0].paints.all((_, paint) => paint == "glowing" or paint == "dark")
+    expect row.faces[1..].all(face => face.paints.all((_, paint) => paint == "blank"))
   }
 }
 
@@ -68,8 +68,8 @@ test "the chart shows the digits that the clock uses" {
   digit = each(0..10)
   chart = reader.read_bars(chart_entry(digit).text())
 
-  expect chart.looks.size == 7
-  for spot, look in chart.looks {
-    expect (look == "inked") == reader.lights(digit, spot.letter)
+  expect chart.paints.size == 7
+  for spot, paint in chart.paints {
+    expect (paint == "inked") == reader.lights(digit, spot.letter)
   }
 }

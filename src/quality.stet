@@ -13,12 +13,12 @@ pub const most_minutes_to_try = 4
 
 pub spec fn is_good(puzzle: Puzzle, level: Level) -> Bool {
   is_lively(puzzle.glimpses)
-    and has_no_spare_picture(puzzle.start, puzzle.glimpses)
+    and has_no_spare_glimpse(puzzle.start, puzzle.glimpses)
     and puzzle.minutes_to_try().size <= 4
     and if level == :hard { rollover.hides_hour(puzzle.start, puzzle.glimpses) }
 }
 
-// No digit is ever wholly dark, and no two pictures look the same.
+// No digit is ever wholly dark, and no two glimpses look the same.
 spec fn is_lively(glimpses: [Glimpse]) -> Bool {
   (every glimpse in glimpses {
     every place: Place {
@@ -30,11 +30,11 @@ spec fn is_lively(glimpses: [Glimpse]) -> Bool {
     }
 }
 
-spec fn has_no_spare_picture(start: Time, glimpses: [Glimpse]) -> Bool {
+spec fn has_no_spare_glimpse(start: Time, glimpses: [Glimpse]) -> Bool {
   every at in 0..glimpses.size { has_rival(start, glimpses[..at] + glimpses[at + 1..]) }
 }
 
-// Some set of dead bars explains the pictures from another starting time.
+// Some set of dead bars explains the glimpses from another starting time.
 spec fn has_rival(start: Time, glimpses: [Glimpse]) -> Bool {
   any other: Time {
     other != start and any dead: Bars { explains(other, dead, glimpses) }
@@ -54,10 +54,10 @@ pub fn vet(start: Time, faults: Bars, moments: [Minutes], level: Level) -> Puzzl
 
   puzzle = try Puzzle.of(start, faults, moments)
   if level.hides_hour and not rollover.hides_hour(start, glimpses) { return none }
-  if needs_every_picture(glimpses) { puzzle } else { none }
+  if needs_every_glimpse(glimpses) { puzzle } else { none }
 }
 
-// The quick filters: each digit glows in every picture, no picture repeats, and the minute digits
+// The quick filters: each digit glows in every glimpse, no glimpse repeats, and the minute digits
 // leave only a short list to try.
 fn is_promising(glimpses: [Glimpse]) -> Bool {
   claim if result {
@@ -73,9 +73,9 @@ fn shows_every_digit(glimpse: Glimpse) -> Bool {
   Place.all.all(place => Segment.all.any(segment => Bar { place, segment }.is_in(glimpse.glowing)))
 }
 
-fn needs_every_picture(glimpses: [Glimpse]) -> Bool {
+fn needs_every_glimpse(glimpses: [Glimpse]) -> Bool {
   claim every start: Time {
-    if result and fits(start, glimpses) { has_no_spare_picture(start, glimpses) }
+    if result and fits(start, glimpses) { has_no_spare_glimpse(start, glimpses) }
   }
 
   for at in 0..glimpses.size {

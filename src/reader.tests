@@ -6,7 +6,7 @@
 pub data Spot { digit: Int, letter: u8 }
 
 // How each bar of a face is drawn.
-pub data Face { looks: Map<Spot, Text> }
+pub data Face { paints: Map<Spot, Text> }
 
 pub data Row { wait: Int, faces: List<Face>, source: Text }
 pub data Reading { hour: Int, minute: Int }
@@ -52,14 +52,14 @@ fn spot_at(points: Str) -> Spot {
 
 // Reads the bars up to the end of their group.
 pub fn read_bars(source: Str) -> Face {
-  var looks = Map<Spot, Text>()
+  var paints = Map<Spot, Text>()
   for polygon in source.cut_text("</g>").0.split_text("<polygon ").list()[1..] {
     spot = spot_at(between(polygon, "points='", "'"))
-    if looks.has(spot) { panic("a bar is drawn twice") }
-    looks[spot] = between(polygon, "class='", "'")
+    if paints.has(spot) { panic("a bar is drawn twice") }
+    paints[spot] = between(polygon, "class='", "'")
   }
 
-  Face { looks }
+  Face { paints }
 }
 
 pub fn read_faces(source: Str) -> List<Face> {
@@ -91,7 +91,7 @@ pub fn read_legend(key: Str) -> List<(Text, Text)> {
   })
 }
 
-pub fn Row.glows(self, spot: Spot) -> Bool { @faces[0].looks[spot] == "glowing" }
+pub fn Row.glows(self, spot: Spot) -> Bool { @faces[0].paints[spot] == "glowing" }
 
 pub fn Reading.text(self) -> Text { "{@hour.zero_pad(2)}:{@minute.zero_pad(2)}" }
 

@@ -4,10 +4,10 @@ import ./evidence { Glimpse, explains }
 import ./puzzle { Puzzle }
 import ./rollover
 
-// The time in one picture, for a start in an unknown hour H: H plus `hours`, and `minute` past.
+// The time in one glimpse, for a start in an unknown hour H: H plus `hours`, and `minute` past.
 pub data Step { hours: Int, minute: Int }
 
-// One starting minute, followed through the pictures. `hour` is the starting hour that fits, if
+// One starting minute, followed through the glimpses. `hour` is the starting hour that fits, if
 // any.
 pub data Trial { minute: Time, steps: List<Step>, hour: Int? }
 

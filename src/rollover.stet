@@ -5,19 +5,19 @@ part proofs/rollover
 import ./clock { Bar, Bars, Time, face, hour_bars, later, minute_bars }
 import ./evidence { Glimpse, dead_bars, explains, fits, fitting_starts }
 
-// Whether this start, with these bars dead, would show this part of every picture.
+// Whether this start, with these bars dead, would show this part of every glimpse.
 pub spec fn explains_part(part: Bars, start: Time, dead: Bars, glimpses: [Glimpse]) -> Bool {
   every glimpse in glimpses {
     (glimpse.glowing & part) == (face(later(start, glimpse.elapsed)) & ~dead & part)
   }
 }
 
-// Whether a reader who sees only this part of the pictures can't rule out this start.
+// Whether a reader who sees only this part of the glimpses can't rule out this start.
 pub spec fn fits_part(part: Bars, start: Time, glimpses: [Glimpse]) -> Bool {
   any dead: Bars { explains_part(part, start, dead, glimpses) }
 }
 
-// The same pictures, with everything but these bars covered up.
+// The same glimpses, with everything but these bars covered up.
 fn only(bars: Bars, glimpses: [Glimpse]) -> List<Glimpse> {
   glimpses.map(glimpse => Glimpse { ..glimpse, glowing: glimpse.glowing & bars })
 }
@@ -56,14 +56,14 @@ pub fn hides_hour(start: Time, glimpses: [Glimpse]) -> Bool {
   fitting_starts(only(hour_bars, glimpses)).any(other => other / 60 != start / 60)
 }
 
-// How often the minutes have rolled over into a new hour by the time of this picture.
+// How often the minutes have rolled over into a new hour by the time of this glimpse.
 pub fn rollovers(start: Time, glimpse: Glimpse) -> Int {
   claim result * 60 + later(start, glimpse.elapsed) % 60 == start % 60 + glimpse.elapsed
 
   (start % 60 + glimpse.elapsed) / 60
 }
 
-// Whether two starts have rolled over equally often in every picture.
+// Whether two starts have rolled over equally often in every glimpse.
 pub spec fn rolls_over_alike(first: Time, second: Time, glimpses: [Glimpse]) -> Bool {
   every glimpse in glimpses {
     (first % 60 + glimpse.elapsed) / 60 == (second % 60 + glimpse.elapsed) / 60

@@ -8,7 +8,7 @@ import ./clock { Bar, Bars, Minutes, Place, Segment, Time, face, later }
 import ./levels { Level }
 import ./quality { most_minutes_to_try }
 
-const most_pictures = 4
+const most_glimpses = 4
 
 const faces = List.filled_by(clock.minutes_per_day, time => face(time))
 const all_minutes: List<Time> = List.filled_by(60, minute => minute)
@@ -20,12 +20,12 @@ const everyone: Suspects = -1
 
 fn suspect(at: Size) -> Suspects { i128(1) << at }
 
-// The suspects that fit all the pictures, and those that fit with each picture left out.
-data Fitting { all: Suspects, without: [Suspects; most_pictures] }
+// The suspects that fit all the glimpses, and those that fit with each glimpse left out.
+data Fitting { all: Suspects, without: [Suspects; most_glimpses] }
 
 fn Fitting.meet(self, other: Fitting) -> Fitting {
   var both = Fitting { all: @all & other.all, without: @without }
-  for at in 0..most_pictures { both.without[at] &= other.without[at] }
+  for at in 0..most_glimpses { both.without[at] &= other.without[at] }
   both
 }
 
@@ -35,14 +35,14 @@ fn Fitting.map(self, change: fn(Suspects) -> Suspects) -> Fitting {
   changed
 }
 
-// Some dead bars in one part of the clock, and the suspects that fit that part of the pictures.
+// Some dead bars in one part of the clock, and the suspects that fit that part of the glimpses.
 data Part { faults: Bars, fitting: Fitting }
 
 // Every set of faults that the level allows and `quality.vet` accepts, and a few that it refuses
-// since two pictures look the same or the first is whole. Leaving those out would change how the
+// since two glimpses look the same or the first is whole. Leaving those out would change how the
 // rest are shuffled, and so which puzzle a seed makes.
 pub fn faults_to_try(start: Time, moments: [Minutes], level: Level) -> List<Bars> {
-  require moments.size <= most_pictures
+  require moments.size <= most_glimpses
 
   if moments.all(elapsed => start % 60 + elapsed < 60) { return [] }
 
@@ -64,7 +64,7 @@ pub fn faults_to_try(start: Time, moments: [Minutes], level: Level) -> List<Bars
   found
 }
 
-// A run of starting minutes that have rolled over equally often in every picture, so that the hour
+// A run of starting minutes that have rolled over equally often in every glimpse, so that the hour
 // digits can't tell them apart.
 data Span { first: Time, minutes: Suspects }
 
@@ -147,7 +147,7 @@ fn sift_hours(start: Time, moments: [Minutes], level: Level, spans: [Span]) -> L
 
 fn hours_of(span: Size) -> Suspects { i128(0xff_ffff) << (span * 24) }
 
-// Each way to put two digits together, if it's wanted for the suspects that fit all the pictures.
+// Each way to put two digits together, if it's wanted for the suspects that fit all the glimpses.
 fn pairs(tens: [Part], ones: [Part], is_wanted: fn(Suspects) -> Bool) -> List<Part> {
   var halves = List<Part>()
   for left in tens {
@@ -171,7 +171,7 @@ fn digits(
 ) -> List<Part> {
   bars: Bars = 0b1111111 << place.shift
   var parts: List<Part> = [
-    Part { faults: bars, fitting: Fitting { all: everyone, without: [everyone; most_pictures] } },
+    Part { faults: bars, fitting: Fitting { all: everyone, without: [everyone; most_glimpses] } },
   ]
 
   // Begin with a dead digit. Mending a bar, or not, doubles the list.
@@ -194,27 +194,27 @@ fn digits(
 
 // The suspects that fit one working bar. Unless it's seen to glow, it might be dead, and all fit.
 fn fitting_bar(bar: Bar, start: Time, moments: [Minutes], starts: [Time]) -> Fitting {
-  var lit = [false; most_pictures], agreeing = [everyone; most_pictures]
-  for picture, elapsed in moments {
+  var lit = [false; most_glimpses], agreeing = [everyone; most_glimpses]
+  for glimpse, elapsed in moments {
     var lighting: Suspects = 0
     for at, other in starts {
       if bar.is_in(faces[later(other, elapsed)]) { lighting |= suspect(at) }
     }
 
-    lit[picture] = bar.is_in(faces[later(start, elapsed)])
-    agreeing[picture] = if lit[picture] { lighting } else { ~lighting }
+    lit[glimpse] = bar.is_in(faces[later(start, elapsed)])
+    agreeing[glimpse] = if lit[glimpse] { lighting } else { ~lighting }
   }
 
-  var without = [everyone; most_pictures]
-  for picture in 0..most_pictures { without[picture] = fitting_without(picture, lit, agreeing) }
+  var without = [everyone; most_glimpses]
+  for glimpse in 0..most_glimpses { without[glimpse] = fitting_without(glimpse, lit, agreeing) }
   Fitting { all: fitting_without(none, lit, agreeing), without }
 }
 
 fn fitting_without(left_out: Size?, lit: [Bool], agreeing: [Suspects]) -> Suspects {
   var glows = false, fitting = everyone
-  for picture, suspects in agreeing {
-    if picture == left_out { continue }
-    glows = glows or lit[picture]
+  for glimpse, suspects in agreeing {
+    if glimpse == left_out { continue }
+    glows = glows or lit[glimpse]
     fitting &= suspects
   }
 

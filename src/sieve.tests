@@ -13,7 +13,7 @@ test "it finds the faults of any ordinary puzzle" {
 }
 
 // Hardly any faults make a puzzle, so this changes one digit of some that do, in every way.
-test "it keeps just the faults that pass vetting, apart from repeated or whole first pictures" {
+test "it keeps just the faults that pass vetting, apart from repeated or whole first glimpses" {
   set_time_limit(120s)
   level = each(Level.all)
   puzzle = blind_search.make(u64(each(0..4)), level)
@@ -53,7 +53,7 @@ test "it finds nothing unless the true minute rolls over" {
   }
 }
 
-test "minutes that roll over in the same pictures share a span" {
+test "minutes that roll over in the same glimpses share a span" {
   expect spans_that_roll_over_alike([0, 37, 48]).map(span => span.first) == [0, 12, 23]
   expect spans_that_roll_over_alike([0, 60, 70, 130]).map(span => span.first) == [0, 50]
 }

@@ -6,7 +6,7 @@ import itertools, os, pathlib, re, subprocess, sys, zlib
 sys.dont_write_bytecode = True
 from support import chromium
 
-# A page's height depends only on its number of pictures, and a key's on its minutes to try too.
+# A page's height depends only on its number of glimpses, and a key's on its minutes to try too.
 PAGES = {
     (3, 0): "--seed 0 --level easy",
     (3, 2): "--seed 0 --level easy --key",

@@ -1,6 +1,6 @@
 part of chosen_start
 
-// If every picture were from 10:00 to 19:59, a start ten hours earlier would fit too.
+// If every glimpse were from 10:00 to 19:59, a start ten hours earlier would fit too.
 proof fn outlasts_a_leading_one(puzzle: Puzzle) {
   require puzzle.start >= 600
   claim any glimpse in puzzle.glimpses { puzzle.start + glimpse.elapsed >= 1200 }

@@ -1,6 +1,6 @@
 part of quality
 
-// The true start still fits without a picture, so if it isn't the only one, it has a rival.
+// The true start still fits without a glimpse, so if it isn't the only one, it has a rival.
 proof fn leaves_a_rival(start: Time, glimpses: [Glimpse], at: Size) {
   require at < glimpses.size, fits(start, glimpses)
 

@@ -26,8 +26,8 @@ def answers(sheet):
     rows, elapsed, working = [], 0, 0
     for row in sheet.split('<g class="row"')[1:]:
         elapsed += int(re.search(r">(\d+) minutes<", row)[1]) if rows else 0
-        looks = re.findall(r"class='(glowing|dark)'", row)
-        glowing = int("".join("01"[look == "glowing"] for look in looks), 2)
+        paints = re.findall(r"class='(glowing|dark)'", row)
+        glowing = int("".join("01"[paint == "glowing"] for paint in paints), 2)
         rows.append((elapsed, glowing))
         working |= glowing
     return [clock(start) for start in range(1440)
