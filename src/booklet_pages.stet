@@ -2,6 +2,7 @@
 // black and grey by another stylesheet.
 import markup
 import ./booklet { Entry, Plan }
+import ./caption
 import ./hints_sheet
 import ./key_sheet
 import ./page { Content }
@@ -28,7 +29,8 @@ const footer_top = 1086
 pub fn puzzles(plan: Plan, entries: [Entry]) -> Text uses nothing {
   var pages = List<Html>()
   for at, entry in entries {
-    pages.push(draw_page(plan, caption("Puzzle", at, entry), puzzle_sheet.content(entry.puzzle)))
+    heading = caption.in_booklet(:puzzle, at + 1, entry.seed, entry.level)
+    pages.push(draw_page(plan, heading, puzzle_sheet.content(entry.puzzle)))
   }
 
   pages.push(draw_page(plan, "Hints", hints_sheet.content(entries)))
@@ -38,14 +40,11 @@ pub fn puzzles(plan: Plan, entries: [Entry]) -> Text uses nothing {
 pub fn keys(plan: Plan, entries: [Entry]) -> Text uses nothing {
   var pages: List<Html> = [stripes]
   for at, entry in entries {
-    pages.push(draw_page(plan, caption("Key", at, entry), key_sheet.content(entry.puzzle)))
+    heading = caption.in_booklet(:key, at + 1, entry.seed, entry.level)
+    pages.push(draw_page(plan, heading, key_sheet.content(entry.puzzle)))
   }
 
   document("Keys", plan, Html.join(pages))
-}
-
-fn caption(kind: Str, at: Size, entry: Entry) -> Text {
-  "{kind} {at + 1} · seed {entry.seed} · {entry.level.name}"
 }
 
 fn name(plan: Plan) -> Text {

@@ -4,6 +4,7 @@ import system
 import ./blind_search
 import ./booklet { Plan }
 import ./booklet_pages
+import ./caption { Kind }
 import ./chosen_start
 import ./clock { Time }
 import ./key_sheet
@@ -48,27 +49,45 @@ Start is FromText {
 // A random seed is kept short, so that it's easy to copy from the sheet.
 const random_seeds = 1_000_000
 
+// No puzzle of the level that was asked for has this start.
+type ImpossibleStart { start: Start }
+
 fn main() -> u8 {
   options = cli.read<Options>("motel-clock") catch e { return cli.report(e) }
   seed = options.seed else u64(Random.below(random_seeds))
   level = options.level else :medium
+  kind: Kind = if options.key { :key } else { :puzzle }
   out = options.out?.path()
   {
     if options.count is some(count) {
-      save_booklet(Plan { count, seed, level: options.level }, options.key, out)
-    } else if options.start is some(start) {
-      puzzle = chosen_start.make(start.time, seed, level) else return refuse(start, seed, level)
-
-      // The seed and level alone would make another key, but the time would be a giveaway.
-      write_page(puzzle, "{page_name(seed, level)} · chosen start", options.key, out)
+      save_booklet(Plan { count, seed, level: options.level }, kind, out)
     } else {
-      write_page(blind_search.make(seed, level), page_name(seed, level), options.key, out)
+      write_page(options.start, seed, level, kind, out)
     }
   } catch e {
-    return io.report(1, "motel-clock: {e}")
+    return match e {
+      ImpossibleStart(impossible) => refuse(impossible.start, seed, level)
+      io.Error(reason) => io.report(1, "motel-clock: {reason}")
+    }
   }
 
   0
+}
+
+fn write_page(start: Start?, seed: u64, level: Level, kind: Kind, out: Path?) {
+  puzzle = make_puzzle(start, seed, level)
+  heading = caption.single(kind, seed, level, is_start_chosen: start is not none)
+  page = match kind {
+    :puzzle => puzzle_sheet.draw(puzzle, heading)
+    :key => key_sheet.draw(puzzle, heading)
+  }
+
+  io.save_or_print(out, add => add(page))
+}
+
+fn make_puzzle(chosen: Start?, seed: u64, level: Level) -> Puzzle {
+  start = chosen else return blind_search.make(seed, level)
+  chosen_start.make(start.time, seed, level) else fail ImpossibleStart { start }
 }
 
 // Says that no puzzle of this level has the start, and which levels to try instead.
@@ -87,27 +106,14 @@ fn refuse(start: Start, seed: u64, level: Level) -> u8 {
   io.report(2, "motel-clock: {system.unquoted_line(message)}")
 }
 
-fn page_name(seed: u64, level: Level) -> Text { "seed {seed} · {level.name}" }
-
-fn write_page(puzzle: Puzzle, name: Str, is_key: Bool, out: Path?) {
-  picture = if is_key {
-    key_sheet.draw(puzzle, "Key · {name}")
-  } else {
-    puzzle_sheet.draw(puzzle, "Puzzle · {name}")
-  }
-
-  io.save_or_print(out, add => add(picture))
-}
-
-fn save_booklet(plan: Plan, is_key: Bool, out: Path?) {
+fn save_booklet(plan: Plan, kind: Kind, out: Path?) {
   // The list is only printed once the booklet is saved.
   claim before Console.print(_) { io.save_or_print returned _ }
 
   entries = booklet.choose(plan)
-  file = if is_key {
-    booklet_pages.keys(plan, entries)
-  } else {
-    booklet_pages.puzzles(plan, entries)
+  file = match kind {
+    :puzzle => booklet_pages.puzzles(plan, entries)
+    :key => booklet_pages.keys(plan, entries)
   }
 
   io.save_or_print(out, add => add(file))
