@@ -73,11 +73,19 @@ pub fn choose(plan: Plan) -> List<Entry> uses nothing {
     }
 
     entry = first_to_follow(entries, from, plan.level_at(at))
-    from = entry.seed +% 1
     entries.push(entry)
+    from = next_seed(entries)
   }
 
   entries
+}
+
+// The first seed that these entries haven't tried, where the next entry or the next booklet begins.
+// After the largest comes 0.
+pub fn next_seed(entries: [Entry]) -> u64 {
+  require not entries.is_empty()
+
+  entries[entries.size - 1].seed +% 1
 }
 
 fn Plan.level_at(self, at: Size) -> Level {

@@ -57,12 +57,12 @@ fn main() -> u8 {
   seed = options.seed else u64(Random.below(random_seeds))
   level = options.level else :medium
   kind: Kind = if options.key { :key } else { :puzzle }
-  out = options.out?.path()
   {
     if options.count is some(count) {
-      save_booklet(Plan { count, seed, level: options.level }, kind, out)
+      file = options.out else panic("Options refuses --booklet without --out")
+      save_booklet(Plan { count, seed, level: options.level }, kind, file.path())
     } else {
-      write_page(options.start, seed, level, kind, out)
+      write_page(options.start, seed, level, kind, options.out?.path())
     }
   } catch e {
     return match e {
@@ -106,7 +106,7 @@ fn refuse(start: Start, seed: u64, level: Level) -> u8 {
   io.report(2, "motel-clock: {system.unquoted_line(message)}")
 }
 
-fn save_booklet(plan: Plan, kind: Kind, out: Path?) {
+fn save_booklet(plan: Plan, kind: Kind, out: Path) {
   // The list is only printed once the booklet is saved.
   claim before Console.print(_) { io.save_or_print returned _ }
 
@@ -116,11 +116,11 @@ fn save_booklet(plan: Plan, kind: Kind, out: Path?) {
     :key => booklet_pages.keys(plan, entries)
   }
 
+  // Unlike `io.save`, this can also write to a pipe.
   io.save_or_print(out, add => add(file))
   for at, entry in entries {
     Console.print("{at + 1} {entry.level.name} seed {entry.seed}")
   }
 
-  // This is the first seed that the booklet didn't try. After the largest comes 0.
-  Console.print("next booklet: --seed {entries[entries.size - 1].seed +% 1}")
+  Console.print("next booklet: --seed {booklet.next_seed(entries)}")
 }

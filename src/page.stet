@@ -1,5 +1,9 @@
-// What the puzzle sheet and the key have in common. A page is 800 wide, with margins of 36.
-// SVG doesn't wrap text, and a reader may only have a wide font, so keep lines to about 90 letters.
+// What the pages have in common. A puzzle, a key and a booklet's hints are each drawn as a Content.
+// `document` frames one as a single SVG file, and booklet_pages.stet frames them for a booklet.
+// Puzzles and keys also share the timeline of glimpses.
+//
+// A page is 800 wide, with margins of 36. SVG doesn't wrap text, and a reader may only have a wide
+// font, so keep lines to about 90 letters.
 import markup
 import ./display
 import ./puzzle { Puzzle }
