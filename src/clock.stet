@@ -31,6 +31,13 @@ pub table Segment | bit: Bars {
   middle          | 0b0000001
 }
 
+// All seven bars of one digit.
+pub fn Place.bars(self) -> Bars {
+  claim every bar: Bar { bar.is_in(result) == (bar.place == self) }
+
+  0b1111111 << @shift
+}
+
 pub const minute_bars: Bars = (1 << 14) - 1
 pub const hour_bars: Bars = minute_bars << 14
 

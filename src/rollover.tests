@@ -31,7 +31,7 @@ test "a decoy may take an unlit bar for a dead one" {
 test "a decoy isn't enough if it has the same dead bars" {
   // The last digit is dark, and any five digits in a row call for all seven bars.
   start = 22 * 60 + 52
-  glimpses = watch(start, 0b1111111, [0, 1, 2, 3, 4, 60])
+  glimpses = watch(start, clock.Place.minute_ones.bars(), [0, 1, 2, 3, 4, 60])
   expect fitting_minutes(glimpses) == [50, 51, 52, 53, 54, 55]
   expect not needs_rollover(start, glimpses)
 }

@@ -169,7 +169,7 @@ fn digits(
   level: Level,
   starts: [Time],
 ) -> List<Part> {
-  bars: Bars = 0b1111111 << place.shift
+  bars = place.bars()
   var parts: List<Part> = [
     Part { faults: bars, fitting: Fitting { all: everyone, without: [everyone; most_glimpses] } },
   ]

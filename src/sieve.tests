@@ -23,7 +23,7 @@ test "it keeps just the faults that pass vetting, apart from repeated or whole f
   for near in [found[0], found[found.size / 2], found[found.size - 1]] {
     for place in Place.all {
       for dead in 0..128 {
-        faults = (near & ~(0b1111111 << place.shift)) | (Bars(dead) << place.shift)
+        faults = (near & ~place.bars()) | (Bars(dead) << place.shift)
         is_allowed = level.fewest_dead <= dead.count_ones() <= level.most_dead
         is_good = is_allowed and quality.vet(puzzle.start, faults, moments, level) is not none
         is_left_to_vet =

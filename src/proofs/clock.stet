@@ -17,6 +17,9 @@ pub proof fn face_is_its_halves(time: Time) {
   claim face(time) == (face(time) & (minute_bars | hour_bars))
 }
 
+// Nothing calls this, since it's a check in itself. The specs of the rollover and the hints mean
+// "the minute digits" by `minute_bars`, and "the hour digits" by `hour_bars`. Their code uses the
+// same masks, so their claims could still hold if a mask had the wrong bars.
 pub proof fn halves_cover_the_face(bar: Bar) {
   claim bar.is_in(minute_bars) == (bar.place is :minute_tens | :minute_ones)
   claim bar.is_in(hour_bars) == (bar.place is :hour_tens | :hour_ones)
@@ -38,8 +41,7 @@ pub proof fn lacks_some_bar(time: Time, glowing: Bars) {
   claim any bar: Bar { bar.is_in(face(time)) and not bar.is_in(glowing) }
 
   spec missing = face(time) & ~glowing
-  spec place =
-    Place.all.first_where(place => (missing & (0b1111111 << place.shift)) != 0) else :hour_tens
+  spec place = Place.all.first_where(place => (missing & place.bars()) != 0) else :hour_tens
   differ_in_some_segment(place, missing, 0)
   prove every bar: Bar {
     bar.is_in(missing) == (bar.is_in(face(time)) and not bar.is_in(glowing))
@@ -49,23 +51,22 @@ pub proof fn lacks_some_bar(time: Time, glowing: Bars) {
 }
 
 proof fn differ_in_some_segment(place: Place, first: Bars, second: Bars) {
-  claim if ((first ^ second) & (0b1111111 << place.shift)) != 0 {
+  claim if ((first ^ second) & place.bars()) != 0 {
     any bar: Bar { bar.place == place and bar.is_in(first) != bar.is_in(second) }
   }
 
   spec differing = Segment.all.first_where(segment => Bar { place, segment }.is_in(first ^ second))
   spec bar = Bar { place, segment: differing else :top }
-  prove if ((first ^ second) & (0b1111111 << place.shift)) != 0 {
-    bar.is_in(first) != bar.is_in(second)
-  }
+  prove if ((first ^ second) & place.bars()) != 0 { bar.is_in(first) != bar.is_in(second) }
 }
 
 // From 10:00 to 19:59, the face is that of ten hours before, less these bars of its leading 0.
 pub proof fn one_is_part_of_zero(time: Time, bars: Bars) {
-  require 600 <= time < 1200, bars == (shape(0) & ~shape(1)) << Place.hour_tens.shift
-  claim face(time) == (face(time - 600) & ~bars)
+  require 10 * 60 <= time < 20 * 60, bars == (shape(0) & ~shape(1)) << Place.hour_tens.shift
+  claim face(time) == (face(time - 10 * 60) & ~bars)
 }
 
+// Losing one set of bars and then another is the same as losing both.
 pub proof fn dead_bars_add_up(lit: Bars, first: Bars, second: Bars) {
   claim (lit & ~first & ~second) == (lit & ~(second | first))
 }
