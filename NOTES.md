@@ -2,7 +2,8 @@
 
 ## Rules that must always hold
 1. The same bars are dead in every picture, and every other bar shows the true time.
-2. From one picture to the next, the time moves on by exactly the stated minutes, even past midnight.
+2. From one picture to the next, the time moves on by exactly the stated minutes, even past
+   midnight.
 3. Only one starting time fits the pictures, whichever bars I suppose to be dead. If I chose a time
    with `--start`, it's that one.
 4. The key calls a bar dead only if the pictures prove it, and it misses none that they do prove.
@@ -18,8 +19,7 @@
 9. Every hint is true, and hint 2 always rules out at least one of hint 1's minutes.
 
 ## Other rules that a user would notice
-- The clock is a 24-hour one, from 00:00 to 23:59, with a leading zero.
-- The rollover is the step from 59 minutes into the next hour. A puzzle needn't pass midnight.
+- Every puzzle has a rollover, but it needn't pass midnight.
 - The key may show fewer dead bars in a digit than the level has, or none, since no picture calls
   for the rest.
 - `--start` can't go with `--booklet`.
@@ -30,6 +30,7 @@
   seed comes 0.
 - When a booklet climbs through the levels, one puzzle left over goes to easy, and a second to
   medium.
-- Hint 2 says that the hour "has not changed", or "has changed" "once", "twice", "3 times" and so on.
-- In a booklet, glowing bars are solid black, and dark ones are faint outlines. A key's four kinds of
-  bar differ by pattern or outline.
+- Hint 2 says that the hour "has not changed", or "has changed" "once", "twice", "3 times" and so
+  on.
+- In a booklet, glowing bars are solid black, and dark ones are faint outlines. A key's four kinds
+  of bar differ by pattern or outline.
