@@ -81,9 +81,10 @@ them. The foot of every page gives the options that make the keys, even if the s
 one.
 
 The puzzles end with a page of hints, in two columns so that one can be covered. Hint 1 lists the
-starting minutes that the minute digits allow. Hint 2 says how often the hour has changed since the
-first look, as in "By look 4, the hour has changed 4 times." It takes the earliest look at which
-hint 1's minutes wouldn't all give the same count. Midnight is a change like any other.
+starting minutes that the minute digits allow, in ascending order. Hint 2 says how often the hour
+has changed since the first look, as in "By look 4, the hour has changed 4 times." It takes the
+earliest look at which hint 1's minutes wouldn't all give the same count. Midnight is a change like
+any other.
 
 Booklets from nearby seeds share most of their puzzles. For fresh ones, use the seed in the list's
 last line, such as `next booklet: --seed 27`. That's the seed after the last puzzle's, or 0 after
@@ -111,7 +112,8 @@ results, are only tested.
 - A booklet has as many puzzles as you asked for, each the ordinary one of its seed and level. No
   answer repeats, no half-hour puzzles are neighbours, and no seed is passed over for another
   reason. It's saved before it's listed.
-- Both hints are true, and hint 2 always rules out one of hint 1's minutes.
+- Hint 1 lists just the minutes that the minute digits allow, and the true one is never alone. Hint
+  2 is true, and rules out one of them at the earliest look that can.
 
 **Each puzzle is checked as it's made,** by checks that are proved to let no bad one through.
 - Only one starting time fits, and more would if any picture were left out.
@@ -129,7 +131,8 @@ limits, or who guesses the minute with the fewest dead bars, can often do withou
 - Separate slow solvers read the pages back, and check the keys and the hints' wording. Other tests
   check that a puzzle gives nothing away, and that key k belongs to puzzle k.
 - Chromium draws and prints sample pages, to show that they can be read and each fit one sheet. No
-  other browser has been tried, and these tests are skipped without Chromium or the DejaVu font.
+  other browser has been tried, and these tests are skipped without it. A second pass in a wide font
+  needs DejaVu.
 - Nothing proves that a search ends, or that `--start` refuses just the times above. Tests try the
   hardest times, and slow/every_start.py, which is run by hand, tries them all.
 - Sample seeds are pinned to the puzzles that they've always made. Tests also cover the command
