@@ -52,8 +52,7 @@ def main():
     commands = [[os.environ["PROGRAM"], "--seed", str(seed), "--level", level, *start, *key]
                 for seed, level, *start in PUZZLES for key in ([], ["--key"])]
     sources = [subprocess.check_output(command).decode() for command in commands]
-    for browser in installed.in_each_font():
-        read_pages(browser, sources)
+    installed.in_each_font(lambda browser: read_pages(browser, sources))
 
 
 main()

@@ -119,8 +119,7 @@ def check(browser, booklets):
 def main():
     installed = chromium.find_or_skip()
     booklets = {options: make(options) for options in BOOKLETS}
-    for browser in installed.in_each_font():
-        check(browser, booklets)
+    installed.in_each_font(lambda browser: check(browser, booklets))
 
 
 main()

@@ -1,5 +1,6 @@
 """Finds Chromium, and has it draw or print a page."""
-import html, json, os, pathlib, re, shutil, subprocess, sys
+import html, json, os, pathlib, re, shutil, subprocess, sys, tempfile
+from concurrent.futures import ThreadPoolExecutor
 from types import SimpleNamespace
 
 # Widths and heights, in points.
@@ -9,14 +10,16 @@ PAPERS = {"A4": (595, 842), "Letter": (612, 792)}
 class Chromium:
     def __init__(self, path, env, fonts):
         self.path, self.env, self.fonts = path, env, fonts
+        self.folder = pathlib.Path(tempfile.mkdtemp(dir=".")).resolve()
 
-    def in_each_font(self):
-        """Yields itself, and then a Chromium with only wide fonts, or skips the rest of the script."""
-        yield self
+    def in_each_font(self, check):
+        """Calls `check` with this Chromium, and at the same time with one that has only wide fonts."""
         wide_fonts = only_dejavu()
         if not wide_fonts:
+            check(self)
             skip("DejaVu isn't installed, so the pages were only tried in this machine's fonts")
-        yield Chromium(self.path, wide_fonts, "DejaVu")
+        with ThreadPoolExecutor() as pool:
+            list(pool.map(check, [self, Chromium(self.path, wide_fonts, "DejaVu")]))
 
     def render(self, sources):
         """Returns what probe.js finds in each of these SVG pages."""
@@ -28,7 +31,7 @@ class Chromium:
         return json.loads(html.unescape(report[1]), object_hook=lambda item: SimpleNamespace(**item))
 
     def print_to_pdf(self, name, source):
-        pdf = pathlib.Path("print.pdf").resolve()
+        pdf = self.folder / "print.pdf"
         self.visit(name, source, f"--print-to-pdf={pdf}")
         printed = pdf.read_bytes()
         pdf.unlink()
@@ -36,12 +39,12 @@ class Chromium:
 
     def visit(self, name, source, *actions):
         """Saves the source and opens it. The name's ending says whether it's SVG or HTML."""
-        page = pathlib.Path(name).resolve()
+        page = self.folder / name
         page.write_text(source)
 
         # Chromium's sandbox can't start as root, and it's only shown our own pages.
         flags = "--headless --no-sandbox --disable-gpu --disable-background-networking".split()
-        flags += [f"--user-data-dir={page.parent}/profile", *actions]
+        flags += [f"--user-data-dir={self.folder}/profile", *actions]
         return subprocess.check_output([self.path, *flags, page.as_uri()], stderr=subprocess.DEVNULL,
                                        env=self.env, timeout=120)
 
